@@ -1,0 +1,19 @@
+# Notes
+
+## Open questions about the spec
+- **Does the app charge the same both ways?** "A price between each pair" is taken to mean so. Where
+  the old table differs by direction, the dearer way is cut to the cheaper one or below.
+- **May stops with matching fares end up in different zones?** They start in one zone, and are parted
+  only if that gives a better plan, such as one that keeps a protected fare or loses less income.
+- **What is written when the protected journeys don't fit?** Nothing, so that a plan that breaks a
+  promise can't be loaded into the app by mistake.
+
+## Rules that must always hold
+1. No passenger pays more than before.
+2. Every fare is a whole number of yen.
+3. Each stop is in exactly one zone, and there are no more zones than the app allows.
+4. A protected journey keeps its exact fare, or the command says that it couldn't fit it.
+5. Every journey whose price changes is listed, with what that costs the village in a year.
+6. No price between two zones is lower than rule 1 makes it.
+7. The zones, prices and changes in a folder are from one run, and no file of the village's is
+   overwritten.
