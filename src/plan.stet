@@ -1,0 +1,116 @@
+// Turns a choice of zones into prices. The promises to passengers are proved here for any choice,
+// so the search that makes the choice can't break them.
+import ./village { Journey, Stop, Village, Yen }
+
+// Zones count from 0 here, and from 1 in what people read.
+pub type Zone = Size
+pub type ZoneLimit = Int where it >= 1, "must be at least 1"
+
+// A price is the same both ways, so it's kept under the lower zone and then the higher.
+type ZonePair = (Zone, Zone)
+
+pub type Plan { pub readonly zone_of: List<Zone>, prices: Map<ZonePair, Yen> }
+
+pub data Change { journey: Journey, new_fare: Yen }
+
+// The protected journeys that a choice of zones would make cheaper.
+pub data Unfit { changes: List<Change> }
+
+fn zone_pair(a: Zone, b: Zone) -> ZonePair { (min(a, b), max(a, b)) }
+
+fn zones_of(journey: Journey, zone_of: [Zone]) -> ZonePair {
+  zone_pair(zone_of[journey.from], zone_of[journey.to])
+}
+
+// Returns none if no journey needs a price, as inside a zone with only one stop.
+pub fn Plan.price(self, from: Zone, to: Zone) -> Yen? { @prices.get(zone_pair(from, to)) }
+
+// What the app charges: the price from the first stop's zone to the second's.
+pub spec fn Plan.charge(self, journey: Journey) -> Yen? {
+  @price(try @zone_of.get(journey.from), try @zone_of.get(journey.to))
+}
+
+pub fn Plan.zone_count(self) -> Size {
+  if @zone_of.max() is some(highest) { highest + 1 } else { 0 }
+}
+
+// Gives each pair of zones the lowest old fare between them.
+fn Plan.priced(journeys: [Journey], take zone_of: List<Zone>) -> Plan {
+  claim result.zone_of == old zone_of
+  claim every journey in journeys {
+    result.charge(journey) is some(fare) and fare <= journey.fare
+  }
+
+  // One yen more on any price would overcharge somebody.
+  claim every pair, price in result.prices {
+    any journey in journeys {
+      zones_of(journey, result.zone_of) == pair and journey.fare == price
+    }
+  }
+
+  var prices = Map<ZonePair, Yen>()
+  for journey in journeys {
+    pair = zones_of(journey, zone_of)
+    prices[pair] = min(journey.fare, prices.get(pair) else journey.fare)
+  }
+
+  Plan { zone_of, prices }
+}
+
+pub fn Plan.changes(self, journeys: [Journey]) -> List<Change> {
+  claim every journey in journeys {
+    @charge(journey) == journey.fare or any change in result { change.journey == journey }
+  }
+
+  claim every change in result {
+    journeys.has(change.journey)
+      and @charge(change.journey) == change.new_fare
+      and change.new_fare != change.journey.fare
+  }
+
+  var changes = List<Change>()
+  for journey in journeys {
+    new_fare = @prices.get(zones_of(journey, @zone_of)) else panic("every journey was priced")
+    if new_fare != journey.fare { changes.push(Change { journey, new_fare }) }
+  }
+
+  changes
+}
+
+pub fn Change.yearly_cost(self) -> Int {
+  claim result == @journey.trips * @journey.fare - @journey.trips * @new_fare
+
+  @journey.trips * (@journey.fare - @new_fare)
+}
+
+pub spec fn Plan.keeps_promises(self, village: Village, limit: ZoneLimit) -> Bool {
+  @zone_of.size == village.stops.size
+    and (every zone in @zone_of { zone < limit })
+    and every journey in village.journeys {
+      @charge(journey) is some(fare)
+        and fare <= journey.fare
+        and (fare == journey.fare or not journey.is_protected)
+    }
+}
+
+// Prices the zones, where `zone_of` has each stop's zone. Fails if a protected fare would change.
+pub fn Plan.fit(village: Village, take zone_of: List<Zone>, limit: ZoneLimit) -> Plan {
+  require zone_of.size == village.stops.size, zone_of.all(zone => zone < limit)
+  claim if succeeds {
+    result.zone_of == old zone_of and result.keeps_promises(village, limit)
+  }
+
+  // It refuses only zones that no prices could make work.
+  claim if fails {
+    any kept in village.journeys {
+      kept.is_protected and any cheaper in village.journeys {
+        cheaper.fare < kept.fare and zones_of(cheaper, old zone_of) == zones_of(kept, old zone_of)
+      }
+    }
+  }
+
+  plan = Plan.priced(village.journeys, zone_of)
+  broken = plan.changes(village.journeys).filter(change => change.journey.is_protected)
+  if not broken.is_empty() { fail Unfit { changes: broken } }
+  plan
+}

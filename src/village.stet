@@ -1,0 +1,18 @@
+// The village as it is today: its stops, and the journeys between them.
+
+// These two limits are what lets a year's income, which is at most their product, fit in an Int.
+pub const max_fare = 1_000_000_000
+pub const max_yearly_trips = 1_000_000_000
+
+pub type Yen = Int where 0 <= it <= max_fare
+pub type Trips = Int where 0 <= it <= max_yearly_trips
+
+// A position in the list of stops.
+pub type Stop = Size
+
+// A ride in one direction. The way back is another journey.
+pub data Journey { from: Stop, to: Stop, fare: Yen, trips: Trips = 0, is_protected: Bool = false }
+
+pub data Village { stops: List<Text>, journeys: List<Journey> }
+
+pub fn Village.yearly_income(self) -> Int { @journeys.sum(journey => journey.trips * journey.fare) }
