@@ -1,0 +1,93 @@
+// Reads the old fare table: a grid with the stops along the top and down the side.
+import unicode
+import ./sheet { Problem, Row }
+import ./village { Journey, Stop, Yen, max_fare }
+
+pub type FareTable {
+  pub readonly stops: List<Text> = [],
+  stop_by_key: Map<Text, Stop> = Map(),
+
+  // The cells as they were written, by the stop that the row is for. A row may be short or missing.
+  rows: Map<Stop, List<Yen?>> = Map(),
+}
+
+const marks_for_no_fare: List<Text> = ["", "-", "‐", "–", "—", "―", "−", "ー"]
+
+pub fn FareTable.read(bytes: [u8]) -> FareTable {
+  grid = sheet.read(bytes)
+  var fares = FareTable {}
+  for name in grid.header.cells[1..] { fares.add_stop(name, grid.header) }
+  if fares.stops.size < 2 {
+    fail grid.header.problem("expected a corner cell and then two or more stops, between commas")
+  }
+
+  for row in grid.rows { fares.add_row(row) }
+  fares
+}
+
+fn FareTable.add_stop(edit self, name: Str, header: Row) {
+  if name.is_empty() {
+    fail header.problem("column {@stops.size + 2} has no stop name")
+  }
+
+  key = sheet.name_key(name)
+  if @stop_by_key.has(key) { fail header.problem("\"{name}\" has two columns") }
+  @stop_by_key[key] = @stops.size
+  @stops.push(name)
+}
+
+fn FareTable.add_row(edit self, row: Row) {
+  from = @stop_in(row, 0)
+  if @rows.has(from) { fail row.problem("\"{@stops[from]}\" has two rows") }
+  var fares = List<Yen?>()
+  for to, cell in row.cells[1..] {
+    if marks_for_no_fare.has(unicode.nfkc(cell)) {
+      fares.push(none)
+      continue
+    }
+
+    fare = parse_fare(cell) else fail row.problem(
+      "the fare to \"{@stops[to]}\" is \"{cell}\", "
+        + "which isn't a whole number of yen from 0 to {max_fare.with_commas()}"
+    )
+
+    // A 0 from a stop to itself only fills the diagonal. As a fare, it'd make its whole zone free.
+    fares.push(if from == to and fare == 0 { none } else { fare })
+  }
+
+  @rows[from] = fares
+}
+
+fn parse_fare(cell: Str) -> Yen? {
+  Yen.of(try sheet.whole_number(unicode.nfkc(cell).trim_prefix("¥").trim_suffix("円")))
+}
+
+// Returns the stop that a cell names.
+pub fn FareTable.stop_in(self, row: Row, column: Size) -> Stop {
+  name = row.cell(column)
+  @stop_by_key.get(sheet.name_key(name))
+    else fail row.problem("\"{name}\" isn't one of the stops along the top of the fare table")
+}
+
+fn FareTable.written_fare(self, from: Stop, to: Stop) -> Yen? { try (try @rows.get(from)).get(to) }
+
+// A blank cell has the fare of the way back, so that half of the table is enough.
+pub fn FareTable.fare(self, from: Stop, to: Stop) -> Yen? {
+  @written_fare(from, to) else @written_fare(to, from)
+}
+
+// Lists the journeys row by row, with no trips and no protection. Fails if two stops have no fare.
+pub fn FareTable.journeys(self) -> List<Journey> {
+  var journeys = List<Journey>()
+  for from, start in @stops {
+    for to, end in @stops {
+      if @fare(from, to) is some(fare) {
+        journeys.push(Journey { from, to, fare })
+      } else if from != to {
+        fail Problem { message: "there's no fare between \"{start}\" and \"{end}\"" }
+      }
+    }
+  }
+
+  journeys
+}

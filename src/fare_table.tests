@@ -1,0 +1,42 @@
+fn fares_in(text: Str) -> List<(Int, Int, Int)> {
+  FareTable.read(text).journeys().map(journey => (journey.from, journey.to, journey.fare))
+}
+
+fn problem_in(text: Str) -> Text {
+  _ = fares_in(text) catch e { return "{e.line else 0}: {e.message}" }
+  "no problem"
+}
+
+test "either half of the table is enough, and the rows may come in any order" {
+  text = each(
+    ",A,B,C\nA,,1,2\nB,1,,3\nC,2,3,\n",
+    "stop,A,B,C\nA,-,1,2\nB,－,ー,3\n",
+    ",A,B,C\nC,2,3,0\nb,1\n",
+  )
+  expect fares_in(text) == [(0, 1, 1), (0, 2, 2), (1, 0, 1), (1, 2, 3), (2, 0, 2), (2, 1, 3)]
+}
+
+test "a fare may differ by direction, or be free" {
+  expect fares_in(",A,B\nA,,300\nB,0,\n") == [(0, 1, 300), (1, 0, 0)]
+}
+
+test "a fare from a stop to itself is a journey, unless it's 0" {
+  expect fares_in(",A,B\nA,100,300\nB,,0\n") == [(0, 0, 100), (0, 1, 300), (1, 0, 300)]
+}
+
+expect parse_fare(each("1200", "¥1,200", "￥１２００", "1,200円")) == 1200
+expect parse_fare("1000000000") == max_fare
+expect parse_fare(each("1000000001", "-100", "99.5", "円", "free")) is none
+
+test "each mistake in a table is named, with its line" {
+  expect problem_in(",A\nA,\n")
+    == "1: expected a corner cell and then two or more stops, between commas"
+  expect problem_in(",A,,B\n") == "1: column 3 has no stop name"
+  expect problem_in(",A,Ａ\n") == `1: "Ａ" has two columns`
+  expect problem_in(",A,B\nA,,1\nA,,2\n") == `3: "A" has two rows`
+  expect problem_in(",A,B\nZ,,1\n")
+    == `2: "Z" isn't one of the stops along the top of the fare table`
+  expect problem_in(",A,B\nA,,99.5\n")
+    == `2: the fare to "B" is "99.5", which isn't a whole number of yen from 0 to 1,000,000,000`
+  expect problem_in(",A,B,C\nA,,1,2\n") == `0: there's no fare between "B" and "C"`
+}

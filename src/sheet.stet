@@ -1,0 +1,58 @@
+// Reads the cells of a CSV file as someone at a village office would have typed them.
+import csv
+import unicode
+
+// A mistake in a file. It has no line if it's about the file as a whole.
+pub data Problem { line: Size? = none, message: Text }
+
+pub data Row { line: Size, cells: List<Text> }
+pub data Sheet { header: Row, rows: List<Row> }
+
+// A cell past the end of the row is blank.
+pub fn Row.cell(self, column: Size) -> Str {
+  if column < @cells.size { @cells[column] } else { "" }
+}
+
+pub fn Row.problem(self, message: Str) -> Problem { Problem { line: @line, message } }
+
+// Trims each cell, and leaves out the blank rows and trailing blank cells that spreadsheets add.
+pub fn read(bytes: [u8]) -> Sheet {
+  text = bytes.utf8() else fail Problem { message: "this isn't UTF-8. Save it as \"CSV UTF-8\"" }
+  var rows = filled_rows(text) catch e {
+    fail Problem { line: e.line, message: "{e.kind.message()}" }
+  }
+
+  if rows.is_empty() { fail Problem { message: "the file is empty" } }
+  header = rows.remove(0)
+
+  // This also catches an unquoted 1,200, which would otherwise be read as 1.
+  if rows.first_where(row => row.cells.size > header.cells.size) is some(row) {
+    fail row.problem("this row has more cells than the first row")
+  }
+
+  Sheet { header, rows }
+}
+
+fn filled_rows(text: Str) -> List<Row> {
+  var reader = csv.reader(text, ','), rows = List<Row>()
+  while reader.next() {
+    var cells = reader.row.map(cell => copy unicode.trim(cell))
+    last = cells.find_last_where(cell => not cell.is_empty()) else continue
+    cells.truncate(last + 1)
+    rows.push(Row { line: reader.line, cells })
+  }
+
+  rows
+}
+
+// Two names are the same if their keys are. Case and the width of characters don't count.
+pub fn name_key(name: Str) -> Text { unicode.name_key(unicode.nfkc(name)) }
+
+// Reads a number such as 1200, 1,200 or １２００.
+pub fn whole_number(cell: Str) -> Int? {
+  plain = unicode.nfkc(cell)
+  groups = plain.split(',').list()
+  is_grouped = 1 <= groups[0].size <= 3 and groups[1..].all(group => group.size == 3)
+  if groups.size > 1 and not is_grouped { return none }
+  groups.join("").parse_digits(10)
+}

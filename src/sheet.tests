@@ -1,0 +1,27 @@
+expect whole_number("0") == 0
+expect whole_number("1,200") == 1200
+expect whole_number("１，２００") == 1200
+
+expect whole_number(each("", "-1", "1.5", "1,20", ",200", "1200,000", "1 2", "9".repeat(20)))
+  is none
+
+expect name_key("ﾊﾞｽ停Ａ") == name_key("バス停a")
+
+test "a spreadsheet's mark, line endings and padding are dropped" {
+  expect read("\u{feff},a,,\r\n,,,\r\n\u{3000}b ,\"1,200\",,\r\n") == Sheet {
+    header: Row { line: 1, cells: ["", "a"] },
+    rows: [Row { line: 3, cells: ["b", "1,200"] }],
+  }
+}
+
+test "a file that can't be read as rows is refused" {
+  expect read(",,\n") fails Problem { message: "the file is empty", .. }
+  expect read("a,b\n1,\"2\n") fails Problem { line: some(2), .. }
+  expect read("a,b\n1,2,000\n") fails Problem {
+    line: some(2),
+    message: "this row has more cells than the first row",
+  }
+
+  shift_jis: List<u8> = [0x96, 0xf0, 0x8f, 0xea]
+  expect read(shift_jis) fails Problem { message: "this isn't UTF-8. Save it as \"CSV UTF-8\"", .. }
+}
