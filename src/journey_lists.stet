@@ -1,0 +1,66 @@
+// Reads the two files that list journeys by their stops: the ridership and the protected journeys.
+import ./fare_table { FareTable }
+import ./sheet { Row }
+import ./village { Journey, Stop, Trips, max_yearly_trips }
+
+type Ends = (Stop, Stop)
+
+// Sets each journey's trips in a year. Rows for the same journey add up, as monthly counts would.
+pub fn read_ridership(bytes: [u8], fares: FareTable, edit journeys: [Journey]) {
+  list = sheet.read(bytes)
+  (from, to) = (column(list.header, "from"), column(list.header, "to"))
+  trips_column = column(list.header, "trips")
+
+  var trips_by_ends = Map<Ends, Trips>(), total = 0
+  for row in list.rows {
+    ends = (fares.stop_in(row, from), fares.stop_in(row, to))
+    cell = row.cell(trips_column)
+    trips =
+      sheet.whole_number(cell) else fail row.problem("\"{cell}\" isn't a whole number of trips")
+    if trips > max_yearly_trips - total {
+      fail row.problem("the trips add up to more than {max_yearly_trips.with_commas()}")
+    }
+
+    if trips == 0 { continue }
+    check_has_fare(fares, ends, row)
+    total += trips
+    trips_by_ends.get_or_insert(ends, 0) += trips
+  }
+
+  for edit journey in journeys {
+    journey.trips = trips_by_ends.get((journey.from, journey.to)) else 0
+  }
+}
+
+// Marks the journeys that are listed as protected.
+pub fn read_protected(bytes: [u8], fares: FareTable, edit journeys: [Journey]) {
+  list = sheet.read(bytes)
+  (from, to) = (column(list.header, "from"), column(list.header, "to"))
+
+  var protected = Set<Ends>()
+  for row in list.rows {
+    ends = (fares.stop_in(row, from), fares.stop_in(row, to))
+    check_has_fare(fares, ends, row)
+    _ = protected.add(ends)
+  }
+
+  for edit journey in journeys {
+    journey.is_protected = protected.has((journey.from, journey.to))
+  }
+}
+
+fn column(header: Row, name: Str) -> Size {
+  keys = header.cells.map(cell => sheet.name_key(cell))
+  if keys.count(key => key == name) > 1 { fail header.problem("two columns are called \"{name}\"") }
+  keys.find_where(key => key == name) else fail header.problem("no column is called \"{name}\"")
+}
+
+// Only a journey from a stop to itself can lack a fare.
+fn check_has_fare(fares: FareTable, ends: Ends, row: Row) {
+  (from, to) = ends
+  if fares.fare(from, to) is none {
+    fail row.problem(
+      "the fare table has no fare from \"{fares.stops[from]}\" to \"{fares.stops[to]}\""
+    )
+  }
+}
