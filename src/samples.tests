@@ -1,0 +1,74 @@
+// Villages for the tests, and a slow, plain model that calls none of the program's code.
+import random
+import ./village { Journey, Village }
+
+pub type FewStops = Int where 2 <= it <= 7
+
+// A village with few different fares, so that they often tie. Some journeys have no riders, some
+// are protected, some cost more one way, and some end where they start.
+pub fn random_village(size: Int, seed: Int) -> Village {
+  var rng = random.new(seed), journeys = List<Journey>()
+  fare_count = rng.between(1, 5)
+  (protected_chance, uneven_chance) = (0.04 * F64(rng.below(4)), 0.1 * F64(rng.below(2)))
+  for a in 0..size {
+    for b in 0..=a {
+      if a == b and not rng.chance(0.1) { continue }
+      fare = 100 * rng.below(fare_count + 1)
+      ways: List<(Int, Int)> = if a == b { [(a, a)] } else { [(a, b), (b, a)] }
+      for (from, to) in ways {
+        journeys.push(Journey {
+          from,
+          to,
+          fare: if rng.chance(uneven_chance) { fare + 50 } else { fare },
+          trips: if rng.chance(0.4) { 0 } else { rng.below(100) },
+          is_protected: rng.chance(protected_chance),
+        })
+      }
+    }
+  }
+
+  Village { stops: List.filled_by(size, stop => "S{stop}"), journeys }
+}
+
+// A village whose fares are the same both ways, with one trip a year on each journey.
+pub fn village_of(size: Int, fare: fn(Int, Int) -> Int) -> Village {
+  var journeys = List<Journey>()
+  for from in 0..size {
+    for to in 0..size {
+      if from != to {
+        journeys.push(Journey { from, to, fare: fare(min(from, to), max(from, to)), trips: 1 })
+      }
+    }
+  }
+
+  Village { stops: List.filled_by(size, stop => "S{stop}"), journeys }
+}
+
+// The most that the app can charge for a journey without overcharging another between its zones.
+pub fn model_fare(village: Village, zone_of: [Size], journey: Journey) -> Int {
+  ends = (zone_of[journey.from], zone_of[journey.to])
+  var fare: Int = journey.fare
+  for other in village.journeys {
+    (a, b) = (zone_of[other.from], zone_of[other.to])
+    if (a, b) == ends or (b, a) == ends { fare = min(fare, other.fare) }
+  }
+
+  fare
+}
+
+// The yen cut from protected fares, from a year's income and from all fares.
+pub fn model_loss(village: Village, zone_of: [Size]) -> (Int, Int, Int) {
+  var protected = 0, income = 0, fares = 0
+  for journey in village.journeys {
+    cut = journey.fare - model_fare(village, zone_of, journey)
+    if journey.is_protected { protected += cut }
+    income += cut * journey.trips
+    fares += cut
+  }
+
+  (protected, income, fares)
+}
+
+pub fn each_stop_alone(village: Village) -> List<Size> {
+  List.filled_by(village.stops.size, stop => stop)
+}
