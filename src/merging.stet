@@ -1,0 +1,111 @@
+// Makes the first choice of zones: groups the stops whose fares match, and then merges groups.
+import ./loss { Grid, Loss, no_journeys, no_loss }
+import ./plan { Zone, ZoneLimit }
+
+// Returns each stop's group. Stops match if they can share a zone without changing any fare.
+pub fn matching_groups(stops: Grid) -> List<Zone> {
+  var founders = List<Size>(), group_of = List<Zone>()
+  for stop in 0..stops.size {
+    group = founders.find_where(founder => fares_match(stops, founder, stop)) else founders.size
+    if group == founders.size { founders.push(stop) }
+    group_of.push(group)
+  }
+
+  group_of
+}
+
+fn fares_match(stops: Grid, a: Size, b: Size) -> Bool {
+  for other in 0..stops.size {
+    if other != a and other != b and loss_toward(stops, a, b, other) != no_loss { return false }
+  }
+
+  loss_inside(stops, a, b) == no_loss
+}
+
+// What merging a and b loses on the journeys between them and another place.
+fn loss_toward(grid: Grid, a: Size, b: Size, other: Size) -> Loss {
+  grid.at(a, other).loss_of_joining(grid.at(b, other))
+}
+
+// What merging a and b loses on the journeys that would stay inside the merged zone.
+fn loss_inside(grid: Grid, a: Size, b: Size) -> Loss {
+  (own, between) = (grid.at(a, a), grid.at(a, b))
+  own.loss_of_joining(between).plus(own.joined(between).loss_of_joining(grid.at(b, b)))
+}
+
+// Merges the two groups that lose the least, again and again, until no more than `limit` are left.
+pub fn merge_groups(stops: Grid, group_of: [Zone], limit: ZoneLimit) -> List<Zone> {
+  group_count = Set.of(group_of).size
+  var grid = stops.between_sets(group_of.map(group => some(group)), group_count)
+  var live = List.filled_by(group_count, group => Size(group))
+  var merges = possible_merges(grid), zone_of = copy group_of
+  while live.size > limit {
+    cheapest = merges.min_by(merge => merge.loss_outside.plus(loss_inside(grid, merge.a, merge.b)))
+      else panic("two groups are left")
+    (kept, gone) = (cheapest.a, cheapest.b)
+    live.retain(group => group != gone)
+    merges.retain(merge => merge.a != gone and merge.b != gone)
+    absorb(edit grid, edit merges, kept, gone, live)
+    for edit zone in zone_of {
+      if zone == gone { zone = kept }
+    }
+  }
+
+  numbered_in_order(zone_of)
+}
+
+// `loss_outside` is the sum of `loss_toward` each other live group. Keeping it up to date, and not
+// working it out afresh in each round, makes merging cubic in the number of groups and not quartic.
+type Merge { a: Size, b: Size, loss_outside: Loss }
+
+fn possible_merges(grid: Grid) -> List<Merge> {
+  all = List.filled_by(grid.size, group => Size(group))
+  var merges = List<Merge>()
+  for a in all {
+    for b in all[a + 1..] {
+      merges.push(Merge { a, b, loss_outside: loss_outside(grid, a, b, all) })
+    }
+  }
+
+  merges
+}
+
+fn loss_outside(grid: Grid, a: Size, b: Size, live: [Size]) -> Loss {
+  var total = no_loss
+  for other in live {
+    if other != a and other != b { total = total.plus(loss_toward(grid, a, b, other)) }
+  }
+
+  total
+}
+
+// Adds the journeys of `gone` to those of `kept`. `live` and `merges` no longer mention `gone`.
+fn absorb(edit grid: Grid, edit merges: [Merge], kept: Size, gone: Size, live: [Size]) {
+  for edit merge in merges {
+    before =
+      loss_toward(grid, merge.a, merge.b, kept).plus(loss_toward(grid, merge.a, merge.b, gone))
+    merge.loss_outside = merge.loss_outside.minus(before)
+  }
+
+  for other in live { grid.add(kept, other, grid.at(gone, other)) }
+  grid.add(kept, kept, grid.at(gone, gone))
+
+  for edit merge in merges {
+    merge.loss_outside = if merge.a == kept or merge.b == kept {
+      loss_outside(grid, merge.a, merge.b, live)
+    } else {
+      merge.loss_outside.plus(loss_toward(grid, merge.a, merge.b, kept))
+    }
+  }
+}
+
+// Renumbers the zones in the order of their first stops, leaving no gaps.
+pub fn numbered_in_order(zone_of: [Zone]) -> List<Zone> {
+  var numbers = Map<Zone, Zone>(), renumbered = List<Zone>()
+  for zone in zone_of {
+    next = numbers.size
+    renumbered.push(numbers.get_or_insert(zone, next))
+  }
+
+  renumbered
+}

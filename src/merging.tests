@@ -1,0 +1,53 @@
+import ./samples { each_stop_alone, model_loss, random_village, village_of }
+import ./village { Village }
+
+type SomeStops = Int where 2 <= it <= 9
+type FewZones = Int where 1 <= it <= 4
+
+expect numbered_in_order([7, 2, 7, 5]) == [0, 1, 0, 2]
+
+test "a table that was made from zones gives those zones back" {
+  zone_of: List<Size> = [0, 1, 0, 2, 1, 0]
+  prices = [[100, 300, 500], [300, 200, 400], [500, 400, 0]]
+  village = village_of(6, (a, b) => prices[zone_of[a]][zone_of[b]])
+  expect matching_groups(Grid.of_stops(village)) == zone_of
+}
+
+fn merged(zone_of: [Size], kept: Size, gone: Size) -> List<Size> {
+  zone_of.map(zone => if zone == gone { kept } else { zone })
+}
+
+test "two stops are grouped just when that changes no fare" (size: SomeStops, seed: Int) {
+  village = random_village(size, seed)
+  alone = each_stop_alone(village)
+  group_of = matching_groups(Grid.of_stops(village))
+  expect model_loss(village, group_of) == model_loss(village, alone)
+  for a in 0..size {
+    for b in 0..a {
+      is_free = model_loss(village, merged(alone, a, b)) == model_loss(village, alone)
+      expect (group_of[a] == group_of[b]) == is_free
+    }
+  }
+}
+
+fn model_merge(village: Village, zone_of: [Size], limit: Int) -> List<Size> {
+  zones = Set.of(zone_of).keys()
+  if zones.size <= limit {
+    return zone_of.map(zone => zones.find(zone) else panic("it's there"))
+  }
+
+  var choices = List<List<Size>>()
+  for at, kept in zones {
+    for gone in zones[at + 1..] { choices.push(merged(zone_of, kept, gone)) }
+  }
+
+  best = choices.min_by(choice => model_loss(village, choice)) else panic("there are two zones")
+  model_merge(village, best, limit)
+}
+
+test "each merge is the one that loses least" (size: SomeStops, limit: FewZones, seed: Int) {
+  village = random_village(size, seed)
+  stops = Grid.of_stops(village)
+  group_of = matching_groups(stops)
+  expect merge_groups(stops, group_of, limit) == model_merge(village, group_of, limit)
+}
