@@ -1,0 +1,99 @@
+// Words the results: the three files, the summary, and the message when there's no plan.
+import csv
+import printf
+import ./plan { Change, Plan, Zone, ZoneLimit }
+import ./search { Found, Refusal }
+import ./village { Village }
+
+// Without this mark, Excel in Japan reads the file as Shift JIS and garbles the stops' names.
+const byte_order_mark = "\u{feff}"
+
+fn spreadsheet(header: [Text], fill: fn(edit csv.Writer)) -> Text {
+  var writer = csv.Writer.for_people(',')
+  writer.write_row(header)
+  fill(edit writer)
+  byte_order_mark + writer.take_text()
+}
+
+fn zone_name(zone: Zone) -> Text { "{zone + 1}" }
+
+pub fn zones_file(village: Village, plan: Plan) -> Text {
+  spreadsheet(["stop", "zone"], (edit writer) => {
+    for stop, name in village.stops { writer.write_row([name, zone_name(plan.zone_of[stop])]) }
+  })
+}
+
+pub fn prices_file(plan: Plan) -> Text {
+  var header: List<Text> = ["zone"]
+  for zone in 0..plan.zone_count() { header.push(zone_name(zone)) }
+  spreadsheet(header, (edit writer) => {
+    for from in 0..plan.zone_count() {
+      writer.write_cell(zone_name(from))
+      for to in 0..plan.zone_count() {
+        writer.write_cell(if plan.price(from, to) is some(price) { "{price}" } else { "" })
+      }
+
+      writer.end_row()
+    }
+  })
+}
+
+// The costliest changes come first. Ties stay in the order of the fare table.
+pub fn changes_file(village: Village, changes: [Change]) -> Text {
+  header: List<Text> = ["from", "to", "old_fare", "new_fare", "trips", "yearly_cost"]
+  spreadsheet(header, (edit writer) => {
+    for change in changes.sorted_by(change => -change.yearly_cost()) {
+      journey = change.journey
+      writer.write_row([
+        village.stops[journey.from],
+        village.stops[journey.to],
+        "{journey.fare}",
+        "{change.new_fare}",
+        "{journey.trips}",
+        "{change.yearly_cost()}",
+      ])
+    }
+  })
+}
+
+fn yen(amount: Int) -> Text { "¥{amount.with_commas()}" }
+
+pub fn summary(village: Village, found: Found, changes: [Change]) -> Text {
+  stops = village.stops.size.with_noun("stop", "stops")
+  groups = found.group_count.with_noun("group", "groups")
+  zones = found.plan.zone_count().with_noun("zone", "zones")
+  (income, cost) = (village.yearly_income(), changes.sum(change => change.yearly_cost()))
+  protected_count = village.journeys.count(journey => journey.is_protected)
+  verdict = if found.is_best {
+    "No other choice of zones loses less."
+  } else {
+    "This is the best that the search found. Another choice of zones might lose less."
+  }
+
+  """
+    {stops} in {groups} with matching fares became {zones}.
+    Cheaper journeys:   {changes.size.with_commas()} of {village.journeys.size.with_commas()}
+    Protected journeys: {protected_count.with_commas()} kept
+    Yearly cost:        {yen(cost)} (income goes from {yen(income)} to {yen(income - cost)})
+    {verdict}
+
+    """
+}
+
+pub fn refusal_message(village: Village, refusal: Refusal, limit: ZoneLimit) -> Text {
+  zones = limit.with_noun("zone", "zones")
+  reason = match refusal.obstacle {
+    :cheaper_way_back => "The app has one price for both ways, and the way back is cheaper:"
+    :none_found => "The search found no way, though there may be one. The nearest plan would cut:"
+  }
+
+  var message =
+    "could not fit the protected journeys into {zones}, so nothing was written.\n{reason}"
+  for change in refusal.changes {
+    (from, to) = (village.stops[change.journey.from], village.stops[change.journey.to])
+    journey = printf.replace_control_chars("{from} → {to}")
+    message.add("\n  {journey}: {yen(change.journey.fare)} to {yen(change.new_fare)}")
+  }
+
+  message
+}
