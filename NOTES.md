@@ -3,8 +3,9 @@
 ## Open questions about the spec
 - **Does the app charge the same both ways?** "A price between each pair" is taken to mean so. Where
   the old table differs by direction, the dearer way is cut to the cheaper one or below.
-- **May stops with matching fares end up in different zones?** They start in one zone, and are parted
-  only if that gives a better plan, such as one that keeps a protected fare or loses less income.
+- **May stops with matching fares end up in different zones?** They start in one zone. Merging alone
+  can miss a plan that keeps a protected fare or loses much less income, so a better plan that the
+  search finds afterward may part them.
 - **What is written when the protected journeys don't fit?** Nothing, so that a plan that breaks a
   promise can't be loaded into the app by mistake.
 

@@ -40,6 +40,14 @@ test "a plan is written as three files and a summary" with scenarios {
   })
 }
 
+test "matching stops are parted if that keeps a protected fare" with scenarios {
+  with_tool(() => {
+    expect run_command("fares --ridership trips --protected kept --zones 2 --out plan").exit_code
+      == 0
+    expect lines_of("plan/zones.csv") == ["stop,zone", "Hall,1", "Post,2", "Farm,2", "Spa,1"]
+  })
+}
+
 test "nothing is written if the protected journeys don't fit" with scenarios {
   with_tool(() => {
     stderr = """

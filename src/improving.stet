@@ -1,0 +1,59 @@
+// Improves a choice of zones by taking some stops out and putting each back where it loses least.
+//
+// Moving one stop at a time gets stuck: a price only rises once every cheap journey has left its
+// pair of zones, and that usually takes several moves.
+import random
+import ./layout { Layout }
+import ./loss { Grid, no_loss }
+import ./plan { Zone }
+import ./village { Stop }
+
+// Both were chosen by trial, on made-up villages of 25 to 300 stops.
+const rounds_per_stop = 400
+const stale_rounds = 300  // After this many without a gain, it starts afresh.
+
+// Returns a layout that loses no more than `start`, after at most about `max_steps` steps.
+pub fn improve(stops: Grid, start: Layout, max_steps: Int) -> Layout {
+  var rng = random.new(0), best = copy start, current = copy start, stale = 0
+  rounds = min(rounds_per_stop * stops.size, max_steps / (stops.size * start.steps_per_stop()))
+  for _ in 0..rounds {
+    if best.loss == no_loss { break }
+    next = refilled(stops, current, stops_to_move(current, edit rng), edit rng)
+    stale = if next.loss < current.loss { 0 } else { stale + 1 }
+    if next.loss < best.loss { best = next }
+    if next.loss <= current.loss { current = next }
+    if stale >= stale_rounds {
+      current = refilled(stops, current, List.filled_by(stops.size, stop => Stop(stop)), edit rng)
+      stale = 0
+    }
+  }
+
+  best
+}
+
+// Chooses all the stops of a zone or two, some stops from anywhere, or both.
+fn stops_to_move(layout: Layout, edit rng: random.Rng) -> List<Stop> {
+  emptied: List<Zone?> = List.filled_by(rng.below(3), _ => Zone(rng.below(layout.zone_count())))
+  share = rng.float() * 0.5
+  var chosen = List<Stop>()
+  for stop, zone in layout.zone_of {
+    if emptied.has(zone) or rng.chance(share) { chosen.push(stop) }
+  }
+
+  chosen
+}
+
+fn refilled(stops: Grid, from: Layout, take moving: List<Stop>, edit rng: random.Rng) -> Layout {
+  var zone_of = copy from.zone_of
+  for stop in moving { zone_of[stop] = none }
+  var layout = Layout.new(stops, zone_of, from.zone_count())
+  zones = List.filled_by(layout.zone_count(), zone => Zone(zone))
+  rng.shuffle(edit moving)
+  for stop in moving {
+    links = layout.links(stops, stop)
+    cheapest = zones.min_by(zone => layout.loss_with(links, zone)) else panic("there's a zone")
+    layout.place(links, cheapest)
+  }
+
+  layout
+}

@@ -1,0 +1,55 @@
+// Zones that are being filled one stop at a time, with what they've lost so far.
+import ./loss { Bundle, Grid, Loss, no_journeys, no_loss }
+import ./plan { Zone }
+import ./village { Stop }
+
+// A stop that isn't placed yet has no zone, and its journeys aren't counted.
+pub type Layout { pub readonly zone_of: List<Zone?>, pub readonly loss: Loss, zones: Grid }
+
+// One stop's journeys, bundled by the zone at their other end.
+pub type Links { stop: Stop, to_zone: List<Bundle>, to_itself: Bundle, loss: Loss }
+
+pub fn Layout.new(stops: Grid, take zone_of: List<Zone?>, zone_count: Size) -> Layout {
+  zones = stops.between_sets(zone_of, zone_count)
+  Layout { zone_of, loss: zones.loss(), zones }
+}
+
+pub fn Layout.zone_count(self) -> Size { @zones.size }
+
+pub fn Layout.links(self, stops: Grid, stop: Stop) -> Links {
+  require @zone_of[stop] is none
+
+  var to_zone = List.filled(@zones.size, no_journeys), loss = no_loss
+  for other, place in @zone_of {
+    if place is some(zone) { to_zone[zone] = to_zone[zone].joined(stops.at(stop, other)) }
+  }
+
+  for bundle in to_zone { loss = loss.plus(bundle.loss()) }
+  Links { stop, to_zone, to_itself: stops.at(stop, stop), loss }
+}
+
+// The layout's whole loss if the stop were placed in this zone.
+pub fn Layout.loss_with(self, links: Links, zone: Zone) -> Loss {
+  var total = @loss.plus(links.loss)
+  for other, bundle in links.to_zone {
+    total = total.plus(@zones.at(zone, other).loss_of_joining(bundle))
+  }
+
+  inside = @zones.at(zone, zone).joined(links.to_zone[zone])
+  total.plus(inside.loss_of_joining(links.to_itself))
+}
+
+pub fn Layout.place(edit self, links: Links, zone: Zone) {
+  @loss = @loss_with(links, zone)
+  for other, bundle in links.to_zone { @zones.add(zone, other, bundle) }
+  @zones.add(zone, zone, links.to_itself)
+  @zone_of[links.stop] = zone
+}
+
+pub fn Layout.finished_zones(self) -> List<Zone> {
+  @zone_of.map(zone => zone else panic("every stop is placed"))
+}
+
+// Roughly how many bundles it takes to weigh one stop against every zone. The searches count their
+// work in these steps and not in time, so that the same files always give the same plan.
+pub fn Layout.steps_per_stop(self) -> Int { @zone_of.size + @zones.size * @zones.size }

@@ -1,0 +1,13 @@
+import random
+import ./samples { FewStops, random_village }
+
+test "placing stops one by one loses what placing them at once does" (size: FewStops, seed: Int) {
+  stops = Grid.of_stops(random_village(size, seed))
+  var rng = random.new(seed), layout = Layout.new(stops, List.filled_by(size, _ => none), 3)
+  var order = List.filled_by(size, stop => Stop(stop))
+  rng.shuffle(edit order)
+  for stop in order {
+    layout.place(layout.links(stops, stop), rng.below(3))
+    expect layout == Layout.new(stops, layout.zone_of, 3)
+  }
+}
