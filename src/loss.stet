@@ -119,3 +119,10 @@ pub fn Grid.loss(self) -> Loss {
 
   total
 }
+
+// What would be lost if every journey to or from this place were free.
+pub fn Grid.at_stake(self, place: Size) -> Loss {
+  var total = no_loss
+  for other in 0..@size { total = total.plus(@at(place, other).loss_if_free) }
+  total
+}

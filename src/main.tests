@@ -24,7 +24,7 @@ test "a plan is written as three files and a summary" with scenarios {
       Cheaper journeys:   4 of 12
       Protected journeys: 0 kept
       Yearly cost:        ¥2,000 (income goes from ¥226,000 to ¥224,000)
-      This is the best that the search found. Another choice of zones might lose less.
+      No other choice of zones keeps the protected fares and loses less.
 
       """
     expect run_command("fares --ridership trips --zones 2 --out plan") == CommandResult { stdout }
@@ -52,7 +52,7 @@ test "nothing is written if the protected journeys don't fit" with scenarios {
   with_tool(() => {
     stderr = """
       fare-zones: could not fit the protected journeys into 1 zone, so nothing was written.
-      The search found no way, though there may be one. The nearest plan would cut:
+      It can't be done without more zones. The nearest plan found would cut:
         Hall → Spa: ¥500 to ¥100
 
       """

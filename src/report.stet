@@ -65,7 +65,7 @@ pub fn summary(village: Village, found: Found, changes: [Change]) -> Text {
   (income, cost) = (village.yearly_income(), changes.sum(change => change.yearly_cost()))
   protected_count = village.journeys.count(journey => journey.is_protected)
   verdict = if found.is_best {
-    "No other choice of zones loses less."
+    "No other choice of zones keeps the protected fares and loses less."
   } else {
     "This is the best that the search found. Another choice of zones might lose less."
   }
@@ -84,7 +84,9 @@ pub fn refusal_message(village: Village, refusal: Refusal, limit: ZoneLimit) -> 
   zones = limit.with_noun("zone", "zones")
   reason = match refusal.obstacle {
     :cheaper_way_back => "The app has one price for both ways, and the way back is cheaper:"
-    :none_found => "The search found no way, though there may be one. The nearest plan would cut:"
+    :too_few_zones => "It can't be done without more zones. The nearest plan found would cut:"
+    :none_found =>
+      "The search found no way, though there may be one. The nearest plan found would cut:"
   }
 
   var message =

@@ -43,7 +43,7 @@ test "a refusal lists the protected journeys that are in the way" {
   expect refusal_message(small_village(), Refusal { obstacle: :none_found, changes }, 2).lines()
     == [
       "could not fit the protected journeys into 2 zones, so nothing was written.",
-      "The search found no way, though there may be one. The nearest plan would cut:",
+      "The search found no way, though there may be one. The nearest plan found would cut:",
       "  役場 → Clinic, east: ¥1,500 to ¥300",
     ]
 }

@@ -72,3 +72,20 @@ pub fn model_loss(village: Village, zone_of: [Size]) -> (Int, Int, Int) {
 pub fn each_stop_alone(village: Village) -> List<Size> {
   List.filled_by(village.stops.size, stop => stop)
 }
+
+// Every way to put `size` stops in at most `limit` zones, numbered by their first stops.
+fn all_zonings(size: Int, limit: Int) -> List<List<Size>> {
+  if size == 0 { return [[]] }
+  var zonings = List<List<Size>>()
+  for earlier in all_zonings(size - 1, limit) {
+    for zone in 0..min(Set.of(earlier).size + 1, limit) { zonings.push(earlier + [Size(zone)]) }
+  }
+
+  zonings
+}
+
+// The least loss of any plan that keeps the protected fares, or none if there's no such plan.
+pub fn model_least_loss(village: Village, limit: Int) -> (Int, Int, Int)? {
+  losses = all_zonings(village.stops.size, limit).map(zone_of => model_loss(village, zone_of))
+  losses.filter(loss => loss.0 == 0).min()
+}

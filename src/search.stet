@@ -1,7 +1,8 @@
 // Finds a plan for a village, or says which protected journeys are in the way.
+import ./exhausting { Outcome }
 import ./improving
 import ./layout { Layout }
-import ./loss { Grid, no_loss }
+import ./loss { Grid }
 import ./merging
 import ./plan { Change, Plan, Zone, ZoneLimit }
 import ./village { Village }
@@ -17,6 +18,7 @@ pub data Found {
 
 pub type Obstacle =
   | cheaper_way_back  // No number of zones would help.
+  | too_few_zones     // Every choice of this many zones was ruled out.
   | none_found        // There may be a plan, but the search didn't come across one.
 
 // `changes` are the protected journeys that the nearest plan would make cheaper.
@@ -34,23 +36,18 @@ pub fn find_plan(village: Village, limit: ZoneLimit, max_steps: Int = usual_step
     fail Refusal { obstacle: :cheaper_way_back, changes: unfit.changes }
   }
 
-  (zone_of, is_best) = choose_zones(stops, group_of, min(limit, group_count), max_steps)
+  outcome = choose_zones(stops, group_of, min(limit, group_count), max_steps)
+  zone_of = merging.numbered_in_order(outcome.best.finished_zones())
   plan = Plan.fit(village, zone_of, limit) catch unfit {
-    fail Refusal { obstacle: :none_found, changes: unfit.changes }
+    obstacle: Obstacle = if outcome.is_complete { :too_few_zones } else { :none_found }
+    fail Refusal { obstacle, changes: unfit.changes }
   }
 
-  Found { plan, group_count, is_best }
+  Found { plan, group_count, is_best: outcome.is_complete }
 }
 
-// Returns each stop's zone, and whether it's certain that no other choice loses less.
-fn choose_zones(
-  stops: Grid,
-  group_of: [Zone],
-  count: ZoneLimit,
-  max_steps: Int,
-) -> (List<Zone>, Bool) {
+fn choose_zones(stops: Grid, group_of: [Zone], count: ZoneLimit, max_steps: Int) -> Outcome {
   merged = merging.merge_groups(stops, group_of, count)
   start = Layout.new(stops, merged.map(zone => some(zone)), count)
-  best = improving.improve(stops, start, max_steps)
-  (merging.numbered_in_order(best.finished_zones()), best.loss == no_loss)
+  exhausting.search(stops, improving.improve(stops, start, max_steps), max_steps / 2)
 }

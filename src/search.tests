@@ -1,5 +1,7 @@
-import ./samples { village_of }
-import ./village { Journey }
+import ./samples {
+  FewStops, each_stop_alone, model_fare, model_least_loss, model_loss, random_village, village_of,
+}
+import ./village { Journey, max_fare, max_yearly_trips }
 
 // Four stops along a road, with 100 yen for each step.
 fn road() -> Village { village_of(4, (a, b) => 100 * (b - a)) }
@@ -34,4 +36,50 @@ test "a protected journey that's dearer than the way back never fits" {
     obstacle: :cheaper_way_back,
     changes: [Change { new_fare: 200, .. }],
   }
+}
+
+type FewZones = Int where 1 <= it <= 4
+
+fn expect_the_models_plan(village: Village, limit: ZoneLimit, max_steps: Int) {
+  least = model_least_loss(village, limit)
+  found = find_plan(village, limit, max_steps) catch refusal {
+    fits_with_more_zones = model_loss(village, each_stop_alone(village)).0 == 0
+    expect least is none and not refusal.changes.is_empty()
+    expect refusal.obstacle == if fits_with_more_zones { :too_few_zones } else { :cheaper_way_back }
+    return
+  }
+
+  zone_of = found.plan.zone_of
+  expect found.is_best and least == model_loss(village, zone_of)
+  expect Set.of(zone_of).size == found.plan.zone_count() and found.plan.zone_count() <= limit
+  changes = village.journeys.map(journey => Change {
+    journey,
+    new_fare: model_fare(village, zone_of, journey),
+  })
+
+  expect found.plan.changes(village.journeys)
+    == changes.filter(change => change.new_fare != change.journey.fare)
+}
+
+test "a small village gets the best plan there is, or a true refusal" (
+  size: FewStops,
+  limit: FewZones,
+  seed: Int,
+) {
+  set_time_limit(120s)
+  expect_the_models_plan(random_village(size, seed), limit, 50_000)
+}
+
+test "a search that's cut short doesn't claim to be sure" {
+  var village = road()
+  expect not find_plan(village, 2, max_steps: 0).is_best
+  for edit journey in village.journeys { journey.is_protected = true }
+  expect find_plan(village, 2, max_steps: 0) fails Refusal { obstacle: :none_found, .. }
+  expect find_plan(village, 2) fails Refusal { obstacle: :too_few_zones, .. }
+}
+
+test "the highest fare and the most trips don't overflow" {
+  var extreme = village_of(5, (a, b) => if b - a == 1 { 0 } else { max_fare })
+  extreme.journeys[1].trips = max_yearly_trips - (extreme.journeys.size - 1)
+  expect_the_models_plan(extreme, each(1, 2, 3), 50_000)
 }
