@@ -70,7 +70,7 @@ pub fn summary(village: Village, found: Found, changes: [Change]) -> Text {
     "This is the best that the search found. Another choice of zones might lose less."
   }
 
-  """
+  var text = """
     {stops} in {groups} with matching fares became {zones}.
     Cheaper journeys:   {changes.size.with_commas()} of {village.journeys.size.with_commas()}
     Protected journeys: {protected_count.with_commas()} kept
@@ -78,6 +78,14 @@ pub fn summary(village: Village, found: Found, changes: [Change]) -> Text {
     {verdict}
 
     """
+
+  // This is often a slip in the table, such as an unused half that's filled with zeros.
+  if found.uneven_count > 0 {
+    journeys = found.uneven_count.with_noun("journey costs", "journeys cost")
+    text.add("Note: {journeys} more than the way back, and the app has one price for both ways.\n")
+  }
+
+  text
 }
 
 pub fn refusal_message(village: Village, refusal: Refusal, limit: ZoneLimit) -> Text {

@@ -28,7 +28,13 @@ test "the files open in a spreadsheet, with no name run as a formula" {
 
 test "the summary adds up the cost, and doesn't call a plan the best unless it's known to be" {
   village = small_village()
-  found = Found { plan: Plan.fit(village, [0, 0, 1], 2), group_count: 3, is_best: false }
+  found = Found {
+    plan: Plan.fit(village, [0, 0, 1], 2),
+    group_count: 3,
+    uneven_count: 0,
+    is_best: false,
+  }
+
   expect summary(village, found, found.plan.changes(village.journeys)).lines() == [
     "3 stops in 3 groups with matching fares became 2 zones.",
     "Cheaper journeys:   2 of 4",

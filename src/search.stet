@@ -12,8 +12,9 @@ const usual_steps = 1_000_000_000
 
 pub data Found {
   plan: Plan,
-  group_count: Size,  // how many groups of stops have matching fares
-  is_best: Bool,      // whether it's certain that no other plan loses less
+  group_count: Size,   // how many groups of stops have matching fares
+  uneven_count: Size,  // how many journeys cost more than the way back
+  is_best: Bool,       // whether it's certain that no other plan loses less
 }
 
 pub type Obstacle =
@@ -32,7 +33,7 @@ pub fn find_plan(village: Village, limit: ZoneLimit, max_steps: Int = usual_step
   group_count = Set.of(group_of).size
 
   // With a zone for each group, only a cheaper way back can cut a fare.
-  _ = Plan.fit(village, group_of, max(group_count, 1)) catch unfit {
+  grouped = Plan.fit(village, group_of, max(group_count, 1)) catch unfit {
     fail Refusal { obstacle: :cheaper_way_back, changes: unfit.changes }
   }
 
@@ -43,7 +44,8 @@ pub fn find_plan(village: Village, limit: ZoneLimit, max_steps: Int = usual_step
     fail Refusal { obstacle, changes: unfit.changes }
   }
 
-  Found { plan, group_count, is_best: outcome.is_complete }
+  uneven_count = grouped.changes(village.journeys).size
+  Found { plan, group_count, uneven_count, is_best: outcome.is_complete }
 }
 
 fn choose_zones(stops: Grid, group_of: [Zone], count: ZoneLimit, max_steps: Int) -> Outcome {
