@@ -25,7 +25,9 @@ pub type Obstacle =
 // `changes` are the protected journeys that the nearest plan would make cheaper.
 pub data Refusal { obstacle: Obstacle, changes: List<Change> }
 
-pub fn find_plan(village: Village, limit: ZoneLimit, max_steps: Int = usual_steps) -> Found {
+// It can't reach a clock or real randomness, so the same village always gets the same plan.
+pub fn find_plan(village: Village, limit: ZoneLimit, max_steps: Int = usual_steps) -> Found
+    uses nothing {
   claim if succeeds { result.plan.keeps_promises(village, limit) }
 
   stops = Grid.of_stops(village)
