@@ -16,7 +16,12 @@ pub data Change { journey: Journey, new_fare: Yen }
 // The protected journeys that a choice of zones would make cheaper.
 pub data Unfit { changes: List<Change> }
 
-fn zone_pair(a: Zone, b: Zone) -> ZonePair { (min(a, b), max(a, b)) }
+fn zone_pair(a: Zone, b: Zone) -> ZonePair {
+  // The way there and the way back share a price, and no other two pairs of zones do.
+  claim result == (a, b) or result == (b, a), result.0 <= result.1
+
+  (min(a, b), max(a, b))
+}
 
 fn zones_of(journey: Journey, zone_of: [Zone]) -> ZonePair {
   zone_pair(zone_of[journey.from], zone_of[journey.to])
