@@ -18,3 +18,19 @@
 6. No price between two zones is lower than rule 1 makes it.
 7. The zones, prices and changes in a folder are from one run, and no file of the village's is
    overwritten.
+
+## Other rules that a user would notice
+- Between plans that lose the same income, the one that cuts the fewest yen from all fares wins, so a
+  journey with no riders isn't made cheaper for nothing.
+- The yearly cost assumes that a lower fare brings no extra riders.
+- Protecting a journey also keeps the way back's fare, if the two were equal. A protected journey that
+  costs more than the way back can never fit.
+- If the groups of matching stops already fit in the app, the spare zones aren't used.
+- Zones are numbered from 1, in the order of their first stops in the fare table.
+- A fare above 0 from a stop to itself is a journey like any other. A 0 there is ignored, but between
+  two stops it's a free ride.
+- Names match whatever their case, the spaces around them or the width of their characters. They're
+  written as the top of the fare table spells them, with a ' before one that a spreadsheet would run
+  as a formula.
+- A fare may be at most ¥1,000,000,000, and a year's trips may add up to at most 1,000,000,000, so that
+  every total is exact.
