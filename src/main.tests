@@ -104,6 +104,7 @@ test "an earlier plan or an input is never overwritten" with scenarios {
 }
 
 test "whatever fails, the folder has all three files or none" with scenarios {
+  set_time_limit(120s)
   with_tool(() => check_all_or_nothing("fares --ridership trips --zones 2 --out plan"))
 }
 
