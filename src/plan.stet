@@ -62,7 +62,31 @@ fn Plan.priced(journeys: [Journey], take zone_of: List<Zone>) -> Plan {
   Plan { zone_of, prices }
 }
 
+// Whether `changes` has just the journeys whose fares differ, in order and none of them again, each
+// with what the app charges for it.
+pub spec fn Plan.has_changes(self, journeys: [Journey], changes: [Change]) -> Bool {
+  changes.map(change => change.journey)
+      == journeys.filter(journey => @charge(journey) != journey.fare)
+    and every change in changes { @charge(change.journey) == change.new_fare }
+}
+
+// What the app would take in a year, if the same trips were made.
+pub spec fn Plan.yearly_income(self, journeys: [Journey]) -> Int {
+  journeys.sum(journey => journey.trips * (@charge(journey) else 0))
+}
+
 pub fn Plan.changes(self, journeys: [Journey]) -> List<Change> {
+  claim @has_changes(journeys, result)
+
+  // No journey is listed twice.
+  claim if journeys.all_distinct(journey => journey.ends()) {
+    result.all_distinct(change => change.journey.ends())
+  }
+
+  // No yen is counted twice, and none is left out.
+  claim result.sum(change => change.yearly_cost())
+    == journeys.sum(journey => journey.trips * journey.fare) - @yearly_income(journeys)
+
   claim every journey in journeys {
     @charge(journey) == journey.fare or any change in result { change.journey == journey }
   }

@@ -13,6 +13,8 @@ pub type Stop = Size
 // A ride in one direction. The way back is another journey.
 pub data Journey { from: Stop, to: Stop, fare: Yen, trips: Trips = 0, is_protected: Bool = false }
 
+pub spec fn Journey.ends(self) -> (Stop, Stop) { (@from, @to) }
+
 pub data Village { stops: List<Text>, journeys: List<Journey> }
 
 pub fn Village.yearly_income(self) -> Int { @journeys.sum(journey => journey.trips * journey.fare) }
