@@ -31,6 +31,23 @@ table Exit     | code: u8 {
 
 data Failure { exit: Exit, message: Text }
 
+// Nothing else writes a file, and what's saved is for the village that was read.
+claim never uses files except [files.read, save_plan]
+
+claim before save_plan(options, village, _, _) {
+  last cli.read<Options>(_, _, _, _, _) returned options
+    and last read_village(options) returned village
+}
+
+// What's printed is the summary of the plan and the changes that were saved.
+claim before io.write_stdout(printed) {
+  last report.summary(_, _, _) returned summary and printed == summary
+}
+
+claim before report.summary(village, found, changes) {
+  last save_plan(_, village, found.plan, changes) returned _
+}
+
 // Passes a file's bytes to `parse`, and puts the file's name on any problem.
 fn read_file<T: Owned>(file: cli.File, parse: fn([u8]) -> T fails sheet.Problem) -> T {
   bytes = io.read(file.path()) catch e { fail Failure { exit: :bad_input, message: e.unquoted() } }
@@ -58,6 +75,7 @@ fn read_village(options: Options) -> Village {
 // The folder appears with all three files or not at all, and never replaces one that has files.
 fn save_plan(options: Options, village: Village, plan: Plan, changes: [Change]) {
   proved require plan.keeps_promises(village, options.zones)
+  proved require plan.has_changes(village.journeys, changes)
 
   files = [
     ("zones.csv", report.zones_file(village, plan)),

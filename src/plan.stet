@@ -39,6 +39,17 @@ pub fn Plan.zone_count(self) -> Size {
   if @zone_of.max() is some(highest) { highest + 1 } else { 0 }
 }
 
+// Whether one yen more on any price would overcharge somebody.
+pub spec fn Plan.has_highest_prices(self, journeys: [Journey]) -> Bool {
+  every pair, price in @prices {
+    any journey in journeys {
+      max(journey.from, journey.to) < @zone_of.size
+        and zones_of(journey, @zone_of) == pair
+        and journey.fare == price
+    }
+  }
+}
+
 // Gives each pair of zones the lowest old fare between them.
 fn Plan.priced(journeys: [Journey], take zone_of: List<Zone>) -> Plan {
   claim result.zone_of == old zone_of
@@ -46,12 +57,7 @@ fn Plan.priced(journeys: [Journey], take zone_of: List<Zone>) -> Plan {
     result.charge(journey) is some(fare) and fare <= journey.fare
   }
 
-  // One yen more on any price would overcharge somebody.
-  claim every pair, price in result.prices {
-    any journey in journeys {
-      zones_of(journey, result.zone_of) == pair and journey.fare == price
-    }
-  }
+  claim result.has_highest_prices(journeys)
 
   var prices = Map<ZonePair, Yen>()
   for journey in journeys {
@@ -75,6 +81,12 @@ pub spec fn Plan.yearly_income(self, journeys: [Journey]) -> Int {
   journeys.sum(journey => journey.trips * (@charge(journey) else 0))
 }
 
+// Whether the changes' costs come to the old income less the new.
+pub spec fn Plan.adds_up(self, journeys: [Journey], changes: [Change]) -> Bool {
+  changes.sum(change => change.yearly_cost())
+    == journeys.sum(journey => journey.trips * journey.fare) - @yearly_income(journeys)
+}
+
 pub fn Plan.changes(self, journeys: [Journey]) -> List<Change> {
   claim @has_changes(journeys, result)
 
@@ -83,9 +95,7 @@ pub fn Plan.changes(self, journeys: [Journey]) -> List<Change> {
     result.all_distinct(change => change.journey.ends())
   }
 
-  // No yen is counted twice, and none is left out.
-  claim result.sum(change => change.yearly_cost())
-    == journeys.sum(journey => journey.trips * journey.fare) - @yearly_income(journeys)
+  claim @adds_up(journeys, result)
 
   claim every journey in journeys {
     @charge(journey) == journey.fare or any change in result { change.journey == journey }
@@ -115,6 +125,7 @@ pub fn Change.yearly_cost(self) -> Int {
 pub spec fn Plan.keeps_promises(self, village: Village, limit: ZoneLimit) -> Bool {
   @zone_of.size == village.stops.size
     and (every zone in @zone_of { zone < limit })
+    and @has_highest_prices(village.journeys)
     and every journey in village.journeys {
       @charge(journey) is some(fare)
         and fare <= journey.fare

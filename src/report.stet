@@ -58,7 +58,16 @@ pub fn changes_file(village: Village, changes: [Change]) -> Text {
 
 fn yen(amount: Int) -> Text { "¥{amount.with_commas()}" }
 
+fn cost_line(cost: Int, before: Int, after: Int) -> Text {
+  "Yearly cost:        {yen(cost)} (income goes from {yen(before)} to {yen(after)})"
+}
+
 pub fn summary(village: Village, found: Found, changes: [Change]) -> Text {
+  proved require found.plan.adds_up(village.journeys, changes)
+  spec before = village.journeys.sum(journey => journey.trips * journey.fare)
+  spec after = found.plan.yearly_income(village.journeys)
+  claim result.contains(cost_line(before - after, before, after))
+
   stops = village.stops.size.with_noun("stop", "stops")
   groups = found.group_count.with_noun("group", "groups")
   zones = found.plan.zone_count().with_noun("zone", "zones")
@@ -74,7 +83,7 @@ pub fn summary(village: Village, found: Found, changes: [Change]) -> Text {
     {stops} in {groups} with matching fares became {zones}.
     Cheaper journeys:   {changes.size.with_commas()} of {village.journeys.size.with_commas()}
     Protected journeys: {protected_count.with_commas()} kept
-    Yearly cost:        {yen(cost)} (income goes from {yen(income)} to {yen(income - cost)})
+    {cost_line(cost, income, income - cost)}
     {verdict}
 
     """
