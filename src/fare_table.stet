@@ -14,6 +14,8 @@ pub type FareTable {
 const marks_for_no_fare: List<Text> = ["", "-", "‐", "–", "—", "―", "−", "ー"]
 
 pub fn FareTable.read(bytes: [u8]) -> FareTable {
+  claim if succeeds { result.stops.size >= 2 }
+
   grid = sheet.read(bytes)
   var fares = FareTable {}
   for name in grid.header.cells[1..] { fares.add_stop(name, grid.header) }
@@ -78,9 +80,38 @@ pub fn FareTable.fare(self, from: Stop, to: Stop) -> Yen? {
 
 // Lists the journeys row by row, with no trips and no protection. Fails if two stops have no fare.
 pub fn FareTable.journeys(self) -> List<Journey> {
+  claim if succeeds { village.connect(result, @stops.size) }
+  claim if succeeds {
+    every journey in result { @fare(journey.from, journey.to) == journey.fare }
+  }
+
   var journeys = List<Journey>()
   for from, start in @stops {
+    invariant journeys.all_distinct(journey => journey.ends())
+    invariant every journey in journeys { journey.from < from and journey.to < @stops.size }
+    invariant every a in 0..from {
+      every b in 0..@stops.size {
+        a == b or any journey in journeys { journey.from == a and journey.to == b }
+      }
+    }
+
     for to, end in @stops {
+      invariant journeys.all_distinct(journey => journey.ends())
+      invariant every journey in journeys {
+        (journey.from < from and journey.to < @stops.size)
+          or (journey.from == from and journey.to < to)
+      }
+
+      invariant every a in 0..from {
+        every b in 0..@stops.size {
+          a == b or any journey in journeys { journey.from == a and journey.to == b }
+        }
+      }
+
+      invariant every b in 0..to {
+        from == b or any journey in journeys { journey.from == from and journey.to == b }
+      }
+
       if @fare(from, to) is some(fare) {
         journeys.push(Journey { from, to, fare })
       } else if from != to {

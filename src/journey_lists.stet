@@ -7,6 +7,10 @@ type Ends = (Stop, Stop)
 
 // Sets each journey's trips in a year. Rows for the same journey add up, as monthly counts would.
 pub fn read_ridership(bytes: [u8], fares: FareTable, edit journeys: [Journey]) {
+  claim every at, journey in journeys {
+    journey == Journey { ..(old journeys)[at], trips: journey.trips }
+  }
+
   list = sheet.read(bytes)
   (from, to) = (column(list.header, "from"), column(list.header, "to"))
   trips_column = column(list.header, "trips")
@@ -34,6 +38,10 @@ pub fn read_ridership(bytes: [u8], fares: FareTable, edit journeys: [Journey]) {
 
 // Marks the journeys that are listed as protected.
 pub fn read_protected(bytes: [u8], fares: FareTable, edit journeys: [Journey]) {
+  claim every at, journey in journeys {
+    journey == Journey { ..(old journeys)[at], is_protected: journey.is_protected }
+  }
+
   list = sheet.read(bytes)
   (from, to) = (column(list.header, "from"), column(list.header, "to"))
 

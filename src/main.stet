@@ -58,6 +58,8 @@ fn read_file<T: Owned>(file: cli.File, parse: fn([u8]) -> T fails sheet.Problem)
 }
 
 fn read_village(options: Options) -> Village {
+  claim if succeeds { result.is_well_formed() }
+
   var (fares, journeys) = read_file(options.fares, bytes => {
     grid = FareTable.read(bytes)
     listed = grid.journeys()
@@ -76,6 +78,7 @@ fn read_village(options: Options) -> Village {
 fn save_plan(options: Options, village: Village, plan: Plan, changes: [Change]) {
   proved require plan.keeps_promises(village, options.zones)
   proved require plan.has_changes(village.journeys, changes)
+  proved require changes.all_distinct(change => change.journey.ends())
 
   files = [
     ("zones.csv", report.zones_file(village, plan)),

@@ -17,4 +17,20 @@ pub spec fn Journey.ends(self) -> (Stop, Stop) { (@from, @to) }
 
 pub data Village { stops: List<Text>, journeys: List<Journey> }
 
+// Whether there's a journey from each of `count` stops to each other one, with none listed twice
+// and none to an unknown stop.
+pub spec fn connect(journeys: [Journey], count: Int) -> Bool {
+  (every journey in journeys { journey.from < count and journey.to < count })
+    and journeys.all_distinct(journey => journey.ends())
+    and every from in 0..count {
+      every to in 0..count {
+        from == to or any journey in journeys { journey.from == from and journey.to == to }
+      }
+    }
+}
+
+pub spec fn Village.is_well_formed(self) -> Bool {
+  @stops.size >= 2 and connect(@journeys, @stops.size)
+}
+
 pub fn Village.yearly_income(self) -> Int { @journeys.sum(journey => journey.trips * journey.fare) }
