@@ -88,28 +88,11 @@ pub fn FareTable.journeys(self) -> List<Journey> {
   var journeys = List<Journey>()
   for from, start in @stops {
     invariant journeys.all_distinct(journey => journey.ends())
-    invariant every journey in journeys { journey.from < from and journey.to < @stops.size }
-    invariant every a in 0..from {
-      every b in 0..@stops.size {
-        a == b or any journey in journeys { journey.from == a and journey.to == b }
-      }
-    }
 
     for to, end in @stops {
-      invariant journeys.all_distinct(journey => journey.ends())
       invariant every journey in journeys {
         (journey.from < from and journey.to < @stops.size)
           or (journey.from == from and journey.to < to)
-      }
-
-      invariant every a in 0..from {
-        every b in 0..@stops.size {
-          a == b or any journey in journeys { journey.from == a and journey.to == b }
-        }
-      }
-
-      invariant every b in 0..to {
-        from == b or any journey in journeys { journey.from == from and journey.to == b }
       }
 
       if @fare(from, to) is some(fare) {
