@@ -11,12 +11,24 @@ pub fn read_ridership(bytes: [u8], fares: FareTable, edit journeys: [Journey]) {
     journey == Journey { ..(old journeys)[at], trips: journey.trips }
   }
 
+  // A journey's trips are the total of the rows that name it.
+  claim if succeeds and sheet.read(bytes) returns list {
+    every journey in journeys {
+      journey.trips == list.rows.sum(row => trips_for(row, list.header, fares, journey.ends()))
+    }
+  }
+
   list = sheet.read(bytes)
   (from, to) = (column(list.header, "from"), column(list.header, "to"))
   trips_column = column(list.header, "trips")
 
   var trips_by_ends = Map<Ends, Trips>(), total = 0
-  for row in list.rows {
+  for at, row in list.rows {
+    invariant every key: Ends {
+      (trips_by_ends.get(key) else 0)
+        == list.rows[..at].sum(done => trips_for(done, list.header, fares, key))
+    }
+
     ends = (fares.stop_in(row, from), fares.stop_in(row, to))
     cell = row.cell(trips_column)
     trips =
@@ -42,11 +54,23 @@ pub fn read_protected(bytes: [u8], fares: FareTable, edit journeys: [Journey]) {
     journey == Journey { ..(old journeys)[at], is_protected: journey.is_protected }
   }
 
+  // A journey is protected just when a row names it.
+  claim if succeeds and sheet.read(bytes) returns list {
+    every journey in journeys {
+      journey.is_protected
+        == any row in list.rows { names(row, list.header, fares, journey.ends()) }
+    }
+  }
+
   list = sheet.read(bytes)
   (from, to) = (column(list.header, "from"), column(list.header, "to"))
 
   var protected = Set<Ends>()
-  for row in list.rows {
+  for at, row in list.rows {
+    invariant every ends: Ends {
+      protected.has(ends) == any done in list.rows[..at] { names(done, list.header, fares, ends) }
+    }
+
     ends = (fares.stop_in(row, from), fares.stop_in(row, to))
     check_has_fare(fares, ends, row)
     _ = protected.add(ends)
@@ -54,6 +78,26 @@ pub fn read_protected(bytes: [u8], fares: FareTable, edit journeys: [Journey]) {
 
   for edit journey in journeys {
     journey.is_protected = protected.has((journey.from, journey.to))
+  }
+}
+
+// Whether a row is about the journey with these ends.
+spec fn names(row: Row, header: Row, fares: FareTable, ends: Ends) -> Bool {
+  column(header, "from") returns from
+    and column(header, "to") returns to
+    and fares.stop_in(row, from) returns start
+    and fares.stop_in(row, to) returns end
+    and (start, end) == ends
+}
+
+// What a row adds to the trips of the journey with these ends.
+spec fn trips_for(row: Row, header: Row, fares: FareTable, ends: Ends) -> Int {
+  if names(row, header, fares, ends)
+      and column(header, "trips") returns at
+      and sheet.whole_number(row.cell(at)) is some(trips) {
+    trips
+  } else {
+    0
   }
 }
 
