@@ -14,6 +14,9 @@ type Search { best: Layout, steps_left: Int, stop_order: List<Size> }
 type Choice { links: Links, zones: List<Zone> }
 
 pub fn search(stops: Grid, take best: Layout, max_steps: Int) -> Outcome {
+  proved require best.zone_of.size == stops.size, best.is_finished()
+  claim result.best.is_for(stops, old best.zone_count()), result.best.is_finished()
+
   empty = Layout.new(stops, List.filled_by(stops.size, _ => none), best.zone_count())
   var state = Search { best, steps_left: max_steps, stop_order: heaviest_first(stops) }
   is_complete = state.explore(stops, empty, 0)
@@ -22,9 +25,18 @@ pub fn search(stops: Grid, take best: Layout, max_steps: Int) -> Outcome {
 
 // Stops with protected or busy journeys rule out the most layouts, so they're placed early.
 fn heaviest_first(stops: Grid) -> List<Size> {
+  claim every stop in 0..stops.size { result.has(stop) }
+
   all = List.filled_by(stops.size, stop => Size(stop))
   at_stake = all.map(stop => stops.at_stake(stop))
   all.sorted_by(stop => no_loss.minus(at_stake[stop]))
+}
+
+// Whether the best layout so far is a whole one, and every stop has its turn.
+spec fn Search.is_for(self, stops: Grid, zone_count: Int) -> Bool {
+  @best.is_for(stops, zone_count)
+    and @best.is_finished()
+    and every stop in 0..stops.size { @stop_order.has(stop) }
 }
 
 // Only a layout that loses less than this is of any use. None that cuts a protected fare is.
@@ -33,6 +45,9 @@ fn Search.bound(self) -> Loss { min(@best.loss, Loss { protected: 1 }) }
 // Tries each way to finish `layout`, whose stops fill the first `used` zones. Returns false if it
 // ran out of steps.
 fn Search.explore(edit self, stops: Grid, layout: Layout, used: Size) -> Bool {
+  proved require @is_for(stops, layout.zone_count()), layout.zone_of.size == stops.size
+  claim @is_for(stops, layout.zone_count())
+
   if layout.loss >= @bound() { return true }
   if @steps_left <= 0 { return false }
   choice = @tightest_choice(stops, layout, used) else {
@@ -51,6 +66,14 @@ fn Search.explore(edit self, stops: Grid, layout: Layout, used: Size) -> Bool {
 
 // Chooses the unplaced stop with the fewest zones open to it, or none if all are placed.
 fn Search.tightest_choice(edit self, stops: Grid, layout: Layout, used: Size) -> Choice? {
+  proved require @is_for(stops, layout.zone_count()), layout.zone_of.size == stops.size
+  claim @is_for(stops, layout.zone_count())
+  claim if result is some(choice) {
+    every zone in choice.zones { zone < layout.zone_count() }
+  } else {
+    layout.is_finished()
+  }
+
   // The empty zones are all alike, so one of them is enough.
   candidates = List.filled_by(min(used + 1, layout.zone_count()), zone => Zone(zone))
   bound = @bound()

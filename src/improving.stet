@@ -14,6 +14,9 @@ const stale_rounds = 300  // After this many without a gain, it starts afresh.
 
 // Returns a layout that loses no more than `start`, after at most about `max_steps` steps.
 pub fn improve(stops: Grid, start: Layout, max_steps: Int) -> Layout {
+  proved require start.zone_of.size == stops.size, start.is_finished()
+  claim result.is_for(stops, start.zone_count()), result.is_finished()
+
   var rng = random.new(0), best = copy start, current = copy start, stale = 0
   rounds = min(rounds_per_stop * stops.size, max_steps / (stops.size * start.steps_per_stop()))
   for _ in 0..rounds {
@@ -44,12 +47,18 @@ fn stops_to_move(layout: Layout, edit rng: random.Rng) -> List<Stop> {
 }
 
 fn refilled(stops: Grid, from: Layout, take moving: List<Stop>, edit rng: random.Rng) -> Layout {
+  proved require from.zone_of.size == stops.size, from.is_finished()
+  claim result.is_for(stops, from.zone_count()), result.is_finished()
+
   var zone_of = copy from.zone_of
   for stop in moving { zone_of[stop] = none }
   var layout = Layout.new(stops, zone_of, from.zone_count())
   zones = List.filled_by(layout.zone_count(), zone => Zone(zone))
   rng.shuffle(edit moving)
-  for stop in moving {
+  for at, stop in moving {
+    invariant layout.is_for(stops, from.zone_count())
+    invariant every other, place in layout.zone_of { place is not none or moving[at..].has(other) }
+
     links = layout.links(stops, stop)
     cheapest = zones.min_by(zone => layout.loss_with(links, zone)) else panic("there's a zone")
     layout.place(links, cheapest)

@@ -5,19 +5,39 @@ import ./village { Stop }
 
 // A stop that isn't placed yet has no zone, and its journeys aren't counted.
 pub type Layout { pub readonly zone_of: List<Zone?>, pub readonly loss: Loss, zones: Grid }
+  claim every place in @zone_of {
+    if place is some(zone) { zone < @zones.size }
+  }
 
 // One stop's journeys, bundled by the zone at their other end.
-pub type Links { stop: Stop, to_zone: List<Bundle>, to_itself: Bundle, loss: Loss }
+pub type Links { pub readonly stop: Stop, to_zone: List<Bundle>, to_itself: Bundle, loss: Loss }
 
 pub fn Layout.new(stops: Grid, take zone_of: List<Zone?>, zone_count: Size) -> Layout {
+  proved require zone_of.size == stops.size
+  proved require every place in zone_of {
+    if place is some(zone) { zone < zone_count }
+  }
+
+  claim result.zone_of == old zone_of and result.zone_count() == zone_count
+
   zones = stops.between_sets(zone_of, zone_count)
   Layout { zone_of, loss: zones.loss(), zones }
 }
 
 pub fn Layout.zone_count(self) -> Size { @zones.size }
 
+// Whether it has a place for each of these stops, and this many zones.
+pub spec fn Layout.is_for(self, stops: Grid, zone_count: Int) -> Bool {
+  @zone_of.size == stops.size and @zones.size == zone_count
+}
+
+pub spec fn Layout.is_finished(self) -> Bool {
+  every place in @zone_of { place is not none }
+}
+
 pub fn Layout.links(self, stops: Grid, stop: Stop) -> Links {
   require @zone_of[stop] is none
+  claim result.stop == stop
 
   var to_zone = List.filled(@zones.size, no_journeys), loss = no_loss
   for other, place in @zone_of {
@@ -40,6 +60,10 @@ pub fn Layout.loss_with(self, links: Links, zone: Zone) -> Loss {
 }
 
 pub fn Layout.place(edit self, links: Links, zone: Zone) {
+  proved require zone < @zone_count()
+  claim @zone_of == (old @zone_of).with_item_at(links.stop, zone),
+    @zone_count() == old @zone_count()
+
   @loss = @loss_with(links, zone)
   for other, bundle in links.to_zone { @zones.add(zone, other, bundle) }
   @zones.add(zone, zone, links.to_itself)
@@ -47,6 +71,9 @@ pub fn Layout.place(edit self, links: Links, zone: Zone) {
 }
 
 pub fn Layout.finished_zones(self) -> List<Zone> {
+  proved require @is_finished()
+  claim plan.is_zoning(result, @zone_of.size, @zone_count())
+
   @zone_of.map(zone => zone else panic("every stop is placed"))
 }
 

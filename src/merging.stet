@@ -1,9 +1,11 @@
 // Makes the first choice of zones: groups the stops whose fares match, and then merges groups.
 import ./loss { Grid, Loss, no_journeys, no_loss }
-import ./plan { Zone, ZoneLimit }
+import ./plan { Zone, ZoneLimit, count_zones, is_zoning }
 
 // Returns each stop's group. Stops match if they can share a zone without changing any fare.
 pub fn matching_groups(stops: Grid) -> List<Zone> {
+  claim is_zoning(result, stops.size, stops.size)
+
   var founders = List<Size>(), group_of = List<Zone>()
   for stop in 0..stops.size {
     group = founders.find_where(founder => fares_match(stops, founder, stop)) else founders.size
@@ -35,11 +37,21 @@ fn loss_inside(grid: Grid, a: Size, b: Size) -> Loss {
 
 // Merges the two groups that lose the least, again and again, until no more than `limit` are left.
 pub fn merge_groups(stops: Grid, group_of: [Zone], limit: ZoneLimit) -> List<Zone> {
-  group_count = Set.of(group_of).size
+  proved require is_zoning(group_of, stops.size, stops.size)
+  claim is_zoning(result, stops.size, limit)
+
+  group_count = count_zones(group_of)
   var grid = stops.between_sets(group_of.map(group => some(group)), group_count)
   var live = List.filled_by(group_count, group => Size(group))
   var merges = possible_merges(grid), zone_of = copy group_of
+  prove every group in 0..group_count { live[group] == group and live.has(group) }
   while live.size > limit {
+    invariant zone_of.size == stops.size
+    invariant every zone in zone_of { live.has(zone) }
+    invariant every merge in merges {
+      merge.a != merge.b and live.has(merge.a) and live.has(merge.b)
+    }
+
     cheapest = merges.min_by(merge => merge.loss_outside.plus(loss_inside(grid, merge.a, merge.b)))
       else panic("two groups are left")
     (kept, gone) = (cheapest.a, cheapest.b)
@@ -59,6 +71,8 @@ pub fn merge_groups(stops: Grid, group_of: [Zone], limit: ZoneLimit) -> List<Zon
 type Merge { a: Size, b: Size, loss_outside: Loss }
 
 fn possible_merges(grid: Grid) -> List<Merge> {
+  claim every merge in result { merge.a < merge.b < grid.size }
+
   all = List.filled_by(grid.size, group => Size(group))
   var merges = List<Merge>()
   for a in all {
@@ -81,6 +95,10 @@ fn loss_outside(grid: Grid, a: Size, b: Size, live: [Size]) -> Loss {
 
 // Adds the journeys of `gone` to those of `kept`. `live` and `merges` no longer mention `gone`.
 fn absorb(edit grid: Grid, edit merges: [Merge], kept: Size, gone: Size, live: [Size]) {
+  claim every at, merge in merges {
+    merge.a == (old merges)[at].a and merge.b == (old merges)[at].b
+  }
+
   for edit merge in merges {
     before =
       loss_toward(grid, merge.a, merge.b, kept).plus(loss_toward(grid, merge.a, merge.b, gone))
@@ -101,10 +119,35 @@ fn absorb(edit grid: Grid, edit merges: [Merge], kept: Size, gone: Size, live: [
 
 // Renumbers the zones in the order of their first stops, leaving no gaps.
 pub fn numbered_in_order(zone_of: [Zone]) -> List<Zone> {
+  // It needs no more numbers than there were, whether those were below a limit or in a list.
+  claim result.size == zone_of.size
+  claim every limit: Size {
+    if is_zoning(zone_of, zone_of.size, limit) { is_zoning(result, zone_of.size, limit) }
+  }
+
+  claim every used: List<Zone> {
+    if every zone in zone_of { used.has(zone) } { is_zoning(result, zone_of.size, used.size) }
+  }
+
   var numbers = Map<Zone, Zone>(), renumbered = List<Zone>()
-  for zone in zone_of {
+  for at, zone in zone_of {
+    invariant every seen, number in numbers { zone_of.has(seen) and number < numbers.size }
+    invariant is_zoning(renumbered, at, numbers.size)
+
     next = numbers.size
     renumbered.push(numbers.get_or_insert(zone, next))
+  }
+
+  prove every limit: Size {
+    if is_zoning(zone_of, zone_of.size, limit) { numbers.size <= limit }
+  } by {
+    pigeonhole_in_range(numbers.keys(), zone => zone, 0, limit)
+  }
+
+  prove every used: List<Zone> {
+    if every zone in zone_of { used.has(zone) } { numbers.size <= used.size }
+  } by {
+    pigeonhole(numbers.keys(), zone => zone, used)
   }
 
   renumbered

@@ -35,9 +35,14 @@ pub spec fn Plan.charge(self, journey: Journey) -> Yen? {
   @price(try @zone_of.get(journey.from), try @zone_of.get(journey.to))
 }
 
-pub fn Plan.zone_count(self) -> Size {
-  if @zone_of.max() is some(highest) { highest + 1 } else { 0 }
+// How many zones there are, if they're numbered without gaps.
+pub fn count_zones(zone_of: [Zone]) -> Size {
+  claim is_zoning(zone_of, zone_of.size, result)
+
+  if zone_of.max() is some(highest) { highest + 1 } else { 0 }
 }
+
+pub fn Plan.zone_count(self) -> Size { count_zones(@zone_of) }
 
 // Whether one yen more on any price would overcharge somebody.
 pub spec fn Plan.has_highest_prices(self, journeys: [Journey]) -> Bool {
@@ -122,9 +127,13 @@ pub fn Change.yearly_cost(self) -> Int {
   @journey.trips * (@journey.fare - @new_fare)
 }
 
+// Whether each of the stops has one zone, out of at most `limit`.
+pub spec fn is_zoning(zone_of: [Zone], stop_count: Int, limit: Int) -> Bool {
+  zone_of.size == stop_count and every zone in zone_of { zone < limit }
+}
+
 pub spec fn Plan.keeps_promises(self, village: Village, limit: ZoneLimit) -> Bool {
-  @zone_of.size == village.stops.size
-    and (every zone in @zone_of { zone < limit })
+  is_zoning(@zone_of, village.stops.size, limit)
     and @has_highest_prices(village.journeys)
     and every journey in village.journeys {
       @charge(journey) is some(fare)
@@ -135,7 +144,7 @@ pub spec fn Plan.keeps_promises(self, village: Village, limit: ZoneLimit) -> Boo
 
 // Prices the zones, where `zone_of` has each stop's zone. Fails if a protected fare would change.
 pub fn Plan.fit(village: Village, take zone_of: List<Zone>, limit: ZoneLimit) -> Plan {
-  require zone_of.size == village.stops.size, zone_of.all(zone => zone < limit)
+  proved require is_zoning(zone_of, village.stops.size, limit)
   claim if succeeds {
     result.zone_of == old zone_of and result.keeps_promises(village, limit)
   }

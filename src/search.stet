@@ -4,7 +4,7 @@ import ./improving
 import ./layout { Layout }
 import ./loss { Grid }
 import ./merging
-import ./plan { Change, Plan, Zone, ZoneLimit }
+import ./plan { Change, Plan, Zone, ZoneLimit, count_zones, is_zoning }
 import ./village { Village }
 
 // How much work a search may do. This takes a few seconds.
@@ -28,11 +28,12 @@ pub data Refusal { obstacle: Obstacle, changes: List<Change> }
 // It can't reach a clock or real randomness, so the same village always gets the same plan.
 pub fn find_plan(village: Village, limit: ZoneLimit, max_steps: Int = usual_steps) -> Found
     uses nothing {
+  proved require village.is_well_formed()
   claim if succeeds { result.plan.keeps_promises(village, limit) }
 
   stops = Grid.of_stops(village)
   group_of = merging.matching_groups(stops)
-  group_count = Set.of(group_of).size
+  group_count = count_zones(group_of)
 
   // With a zone for each group, only a cheaper way back can cut a fare.
   grouped = Plan.fit(village, group_of, max(group_count, 1)) catch unfit {
@@ -51,6 +52,9 @@ pub fn find_plan(village: Village, limit: ZoneLimit, max_steps: Int = usual_step
 }
 
 fn choose_zones(stops: Grid, group_of: [Zone], count: ZoneLimit, max_steps: Int) -> Outcome {
+  proved require is_zoning(group_of, stops.size, stops.size)
+  claim result.best.is_for(stops, count), result.best.is_finished()
+
   merged = merging.merge_groups(stops, group_of, count)
   start = Layout.new(stops, merged.map(zone => some(zone)), count)
   exhausting.search(stops, improving.improve(stops, start, max_steps), max_steps / 2)
