@@ -26,6 +26,7 @@ pub fn search(stops: Grid, take best: Layout, max_steps: Int) -> Outcome {
 // Stops with protected or busy journeys rule out the most layouts, so they're placed early.
 fn heaviest_first(stops: Grid) -> List<Size> {
   claim every stop in 0..stops.size { result.has(stop) }
+  claim every stop in result { stop < stops.size }
 
   all = List.filled_by(stops.size, stop => Size(stop))
   at_stake = all.map(stop => stops.at_stake(stop))
@@ -36,6 +37,7 @@ fn heaviest_first(stops: Grid) -> List<Size> {
 spec fn Search.is_for(self, stops: Grid, zone_count: Int) -> Bool {
   @best.is_for(stops, zone_count)
     and @best.is_finished()
+    and (every stop in @stop_order { stop < stops.size })
     and every stop in 0..stops.size { @stop_order.has(stop) }
 }
 
@@ -69,7 +71,7 @@ fn Search.tightest_choice(edit self, stops: Grid, layout: Layout, used: Size) ->
   proved require @is_for(stops, layout.zone_count()), layout.zone_of.size == stops.size
   claim @is_for(stops, layout.zone_count())
   claim if result is some(choice) {
-    every zone in choice.zones { zone < layout.zone_count() }
+    layout.can_place(choice.links) and every zone in choice.zones { zone < layout.zone_count() }
   } else {
     layout.is_finished()
   }

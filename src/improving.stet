@@ -14,12 +14,15 @@ const stale_rounds = 300  // After this many without a gain, it starts afresh.
 
 // Returns a layout that loses no more than `start`, after at most about `max_steps` steps.
 pub fn improve(stops: Grid, start: Layout, max_steps: Int) -> Layout {
-  proved require start.zone_of.size == stops.size, start.is_finished()
+  proved require start.zone_of.size == stops.size > 0, start.is_finished()
   claim result.is_for(stops, start.zone_count()), result.is_finished()
 
   var rng = random.new(0), best = copy start, current = copy start, stale = 0
   rounds = min(rounds_per_stop * stops.size, max_steps / (stops.size * start.steps_per_stop()))
   for _ in 0..rounds {
+    invariant best.is_for(stops, start.zone_count()), best.is_finished()
+    invariant current.is_for(stops, start.zone_count()), current.is_finished()
+
     if best.loss == no_loss { break }
     next = refilled(stops, current, stops_to_move(current, edit rng), edit rng)
     stale = if next.loss < current.loss { 0 } else { stale + 1 }
@@ -36,6 +39,9 @@ pub fn improve(stops: Grid, start: Layout, max_steps: Int) -> Layout {
 
 // Chooses all the stops of a zone or two, some stops from anywhere, or both.
 fn stops_to_move(layout: Layout, edit rng: random.Rng) -> List<Stop> {
+  proved require layout.zone_count() > 0
+  claim result.all_distinct(stop => stop), every stop in result { stop < layout.zone_of.size }
+
   emptied: List<Zone?> = List.filled_by(rng.below(3), _ => Zone(rng.below(layout.zone_count())))
   share = rng.float() * 0.5
   var chosen = List<Stop>()
@@ -47,6 +53,8 @@ fn stops_to_move(layout: Layout, edit rng: random.Rng) -> List<Stop> {
 }
 
 fn refilled(stops: Grid, from: Layout, take moving: List<Stop>, edit rng: random.Rng) -> Layout {
+  proved require from.zone_count() > 0
+  proved require moving.all_distinct(stop => stop), every stop in moving { stop < stops.size }
   proved require from.zone_of.size == stops.size, from.is_finished()
   claim result.is_for(stops, from.zone_count()), result.is_finished()
 
@@ -58,6 +66,7 @@ fn refilled(stops: Grid, from: Layout, take moving: List<Stop>, edit rng: random
   for at, stop in moving {
     invariant layout.is_for(stops, from.zone_count())
     invariant every other, place in layout.zone_of { place is not none or moving[at..].has(other) }
+    invariant every later in at..moving.size { layout.zone_of[moving[later]] is none }
 
     links = layout.links(stops, stop)
     cheapest = zones.min_by(zone => layout.loss_with(links, zone)) else panic("there's a zone")

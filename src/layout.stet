@@ -35,9 +35,14 @@ pub spec fn Layout.is_finished(self) -> Bool {
   every place in @zone_of { place is not none }
 }
 
+// Whether the links are for one of its stops, and have a bundle for each of its zones.
+pub spec fn Layout.can_place(self, links: Links) -> Bool {
+  links.stop < @zone_of.size and links.to_zone.size == @zones.size
+}
+
 pub fn Layout.links(self, stops: Grid, stop: Stop) -> Links {
-  require @zone_of[stop] is none
-  claim result.stop == stop
+  proved require @zone_of.size == stops.size, stop < stops.size, @zone_of[stop] is none
+  claim result.stop == stop, @can_place(result)
 
   var to_zone = List.filled(@zones.size, no_journeys), loss = no_loss
   for other, place in @zone_of {
@@ -50,6 +55,8 @@ pub fn Layout.links(self, stops: Grid, stop: Stop) -> Links {
 
 // The layout's whole loss if the stop were placed in this zone.
 pub fn Layout.loss_with(self, links: Links, zone: Zone) -> Loss {
+  require links.to_zone.size == @zone_count(), zone < @zone_count()
+
   var total = @loss.plus(links.loss)
   for other, bundle in links.to_zone {
     total = total.plus(@zones.at(zone, other).loss_of_joining(bundle))
@@ -60,7 +67,7 @@ pub fn Layout.loss_with(self, links: Links, zone: Zone) -> Loss {
 }
 
 pub fn Layout.place(edit self, links: Links, zone: Zone) {
-  proved require zone < @zone_count()
+  proved require @can_place(links), zone < @zone_count()
   claim @zone_of == (old @zone_of).with_item_at(links.stop, zone),
     @zone_count() == old @zone_count()
 

@@ -74,6 +74,8 @@ pub fn Grid.empty(size: Size) -> Grid {
 }
 
 pub fn Grid.of_stops(village: Village) -> Grid {
+  proved require village.is_well_formed()
+
   var grid = Grid.empty(village.stops.size)
   for journey in village.journeys {
     var bundle = grid.at(journey.from, journey.to)
@@ -84,19 +86,32 @@ pub fn Grid.of_stops(village: Village) -> Grid {
   grid
 }
 
-pub fn Grid.at(self, a: Size, b: Size) -> Bundle { @bundles[a * @size + b] }
+pub fn Grid.at(self, a: Size, b: Size) -> Bundle {
+  proved require a < @size, b < @size
+
+  @bundles[a * @size + b]
+}
 
 fn Grid.set(edit self, a: Size, b: Size, bundle: Bundle) {
+  proved require a < @size, b < @size
+
   @bundles[a * @size + b] = bundle
   @bundles[b * @size + a] = bundle
 }
 
 pub fn Grid.add(edit self, a: Size, b: Size, bundle: Bundle) {
+  proved require a < @size, b < @size
+
   @set(a, b, @at(a, b).joined(bundle))
 }
 
 // The grid between `count` sets of stops. A stop whose set is none is left out.
 pub fn Grid.between_sets(self, set_of: [Size?], count: Size) -> Grid {
+  proved require set_of.size == @size,
+    every place in set_of {
+      if place is some(set) { set < count }
+    }
+
   var grid = Grid.empty(count)
   for a in 0..@size {
     first = set_of[a] else continue
@@ -122,6 +137,8 @@ pub fn Grid.loss(self) -> Loss {
 
 // What would be lost if every journey to or from this place were free.
 pub fn Grid.at_stake(self, place: Size) -> Loss {
+  proved require place < @size
+
   var total = no_loss
   for other in 0..@size { total = total.plus(@at(place, other).loss_if_free) }
   total

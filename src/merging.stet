@@ -17,6 +17,8 @@ pub fn matching_groups(stops: Grid) -> List<Zone> {
 }
 
 fn fares_match(stops: Grid, a: Size, b: Size) -> Bool {
+  proved require a < stops.size, b < stops.size
+
   for other in 0..stops.size {
     if other != a and other != b and loss_toward(stops, a, b, other) != no_loss { return false }
   }
@@ -26,11 +28,15 @@ fn fares_match(stops: Grid, a: Size, b: Size) -> Bool {
 
 // What merging a and b loses on the journeys between them and another place.
 fn loss_toward(grid: Grid, a: Size, b: Size, other: Size) -> Loss {
+  proved require a < grid.size, b < grid.size, other < grid.size
+
   grid.at(a, other).loss_of_joining(grid.at(b, other))
 }
 
 // What merging a and b loses on the journeys that would stay inside the merged zone.
 fn loss_inside(grid: Grid, a: Size, b: Size) -> Loss {
+  proved require a < grid.size, b < grid.size
+
   (own, between) = (grid.at(a, a), grid.at(a, b))
   own.loss_of_joining(between).plus(own.joined(between).loss_of_joining(grid.at(b, b)))
 }
@@ -45,8 +51,10 @@ pub fn merge_groups(stops: Grid, group_of: [Zone], limit: ZoneLimit) -> List<Zon
   var live = List.filled_by(group_count, group => Size(group))
   var merges = possible_merges(grid), zone_of = copy group_of
   prove every group in 0..group_count { live[group] == group and live.has(group) }
+  prove every group in live { group < grid.size }
   while live.size > limit {
-    invariant zone_of.size == stops.size
+    invariant zone_of.size == stops.size, grid.size == group_count
+    invariant every group in live { group < group_count }
     invariant every zone in zone_of { live.has(zone) }
     invariant every merge in merges {
       merge.a != merge.b and live.has(merge.a) and live.has(merge.b)
@@ -85,6 +93,8 @@ fn possible_merges(grid: Grid) -> List<Merge> {
 }
 
 fn loss_outside(grid: Grid, a: Size, b: Size, live: [Size]) -> Loss {
+  proved require a < grid.size, b < grid.size, every other in live { other < grid.size }
+
   var total = no_loss
   for other in live {
     if other != a and other != b { total = total.plus(loss_toward(grid, a, b, other)) }
@@ -95,6 +105,8 @@ fn loss_outside(grid: Grid, a: Size, b: Size, live: [Size]) -> Loss {
 
 // Adds the journeys of `gone` to those of `kept`. `live` and `merges` no longer mention `gone`.
 fn absorb(edit grid: Grid, edit merges: [Merge], kept: Size, gone: Size, live: [Size]) {
+  proved require kept < grid.size, gone < grid.size, every other in live { other < grid.size }
+  proved require every merge in merges { merge.a < grid.size and merge.b < grid.size }
   claim every at, merge in merges {
     merge.a == (old merges)[at].a and merge.b == (old merges)[at].b
   }

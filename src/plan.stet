@@ -57,6 +57,7 @@ pub spec fn Plan.has_highest_prices(self, journeys: [Journey]) -> Bool {
 
 // Gives each pair of zones the lowest old fare between them.
 fn Plan.priced(journeys: [Journey], take zone_of: List<Zone>) -> Plan {
+  proved require every journey in journeys { max(journey.from, journey.to) < zone_of.size }
   claim result.zone_of == old zone_of
   claim every journey in journeys {
     result.charge(journey) is some(fare) and fare <= journey.fare
@@ -93,6 +94,7 @@ pub spec fn Plan.adds_up(self, journeys: [Journey], changes: [Change]) -> Bool {
 }
 
 pub fn Plan.changes(self, journeys: [Journey]) -> List<Change> {
+  proved require every journey in journeys { @charge(journey) is not none }
   claim @has_changes(journeys, result)
 
   // No journey is listed twice.
@@ -144,7 +146,7 @@ pub spec fn Plan.keeps_promises(self, village: Village, limit: ZoneLimit) -> Boo
 
 // Prices the zones, where `zone_of` has each stop's zone. Fails if a protected fare would change.
 pub fn Plan.fit(village: Village, take zone_of: List<Zone>, limit: ZoneLimit) -> Plan {
-  proved require is_zoning(zone_of, village.stops.size, limit)
+  proved require village.is_well_formed(), is_zoning(zone_of, village.stops.size, limit)
   claim if succeeds {
     result.zone_of == old zone_of and result.keeps_promises(village, limit)
   }

@@ -52,7 +52,7 @@ pub fn find_plan(village: Village, limit: ZoneLimit, max_steps: Int = usual_step
 }
 
 fn choose_zones(stops: Grid, group_of: [Zone], count: ZoneLimit, max_steps: Int) -> Outcome {
-  proved require is_zoning(group_of, stops.size, stops.size)
+  proved require stops.size > 0, is_zoning(group_of, stops.size, stops.size)
   claim result.best.is_for(stops, count), result.best.is_finished()
 
   merged = merging.merge_groups(stops, group_of, count)
