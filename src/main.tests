@@ -71,6 +71,22 @@ test "nothing is written if the protected journeys don't fit" with scenarios {
   })
 }
 
+test "a refusal blames the way back only for the journeys that it undercuts" with scenarios {
+  with_tool(() => {
+    write_file("uphill", ",Hall,Farm,Spa\nHall,,300,500\nFarm,250,,200\nSpa,500,150,\n")
+    write_file("none", "from,to,trips\n")
+    write_file("kept", "from,to\nHall,Farm\nFarm,Hall\nHall,Spa\n")
+    stderr = """
+      fare-zones: could not fit the protected journeys into 1 zone, so nothing was written.
+      The app has one price for both ways, and the way back is cheaper:
+        Hall → Farm: ¥300 to ¥250
+
+      """
+    expect run_command("uphill --ridership none --protected kept --zones 1 --out plan")
+      == CommandResult { exit_code: 1, stderr }
+  })
+}
+
 fn bad_input(message: Str) -> CommandResult {
   CommandResult { exit_code: 2, stderr: "fare-zones: {message}\n" }
 }

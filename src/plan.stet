@@ -144,6 +144,40 @@ pub spec fn Plan.keeps_promises(self, village: Village, limit: ZoneLimit) -> Boo
     }
 }
 
+// Whether two journeys are between the same zones, in either direction, and so have one price.
+pub spec fn share_a_price(a: Journey, b: Journey, zone_of: [Zone]) -> Bool {
+  max(a.from, a.to) < zone_of.size
+    and max(b.from, b.to) < zone_of.size
+    and ((zone_of[a.from] == zone_of[b.from] and zone_of[a.to] == zone_of[b.to])
+      or (zone_of[a.from] == zone_of[b.to] and zone_of[a.to] == zone_of[b.from]))
+}
+
+// Whether these zones would force the change: it's down to the lowest fare that shares its price.
+pub spec fn Change.is_forced(self, journeys: [Journey], zone_of: [Zone]) -> Bool {
+  journeys.has(@journey)
+    and @new_fare < @journey.fare
+    and (any other in journeys {
+      share_a_price(other, @journey, zone_of) and other.fare == @new_fare
+    })
+    and every other in journeys {
+      not share_a_price(other, @journey, zone_of) or other.fare >= @new_fare
+    }
+}
+
+// Whether `changes` has all the protected journeys that these zones would cut, and no others.
+pub spec fn are_in_the_way(changes: [Change], journeys: [Journey], zone_of: [Zone]) -> Bool {
+  (every change in changes {
+    change.journey.is_protected and change.is_forced(journeys, zone_of)
+  })
+    and every kept in journeys {
+      every other in journeys {
+        if kept.is_protected and other.fare < kept.fare and share_a_price(other, kept, zone_of) {
+          any change in changes { change.journey == kept }
+        }
+      }
+    }
+}
+
 // Prices the zones, where `zone_of` has each stop's zone. Fails if a protected fare would change.
 pub fn Plan.fit(village: Village, take zone_of: List<Zone>, limit: ZoneLimit) -> Plan {
   proved require village.is_well_formed(), is_zoning(zone_of, village.stops.size, limit)
@@ -158,6 +192,10 @@ pub fn Plan.fit(village: Village, take zone_of: List<Zone>, limit: ZoneLimit) ->
         cheaper.fare < kept.fare and zones_of(cheaper, old zone_of) == zones_of(kept, old zone_of)
       }
     }
+  }
+
+  claim if fails unfit {
+    unfit.changes.size > 0 and are_in_the_way(unfit.changes, village.journeys, old zone_of)
   }
 
   plan = Plan.priced(village.journeys, zone_of)

@@ -98,6 +98,8 @@ pub fn summary(village: Village, found: Found, changes: [Change]) -> Text {
 }
 
 pub fn refusal_message(village: Village, refusal: Refusal, limit: ZoneLimit) -> Text {
+  proved require refusal.is_true_of(village, limit)
+
   zones = limit.with_noun("zone", "zones")
   reason = match refusal.obstacle {
     :cheaper_way_back => "The app has one price for both ways, and the way back is cheaper:"

@@ -15,6 +15,10 @@ pub data Journey { from: Stop, to: Stop, fare: Yen, trips: Trips = 0, is_protect
 
 pub spec fn Journey.ends(self) -> (Stop, Stop) { (@from, @to) }
 
+pub spec fn Journey.is_way_back_of(self, other: Journey) -> Bool {
+  @from == other.to and @to == other.from
+}
+
 pub data Village { stops: List<Text>, journeys: List<Journey> }
 
 // Whether there's a journey from each of `count` stops to each other one, with none listed twice
@@ -31,6 +35,11 @@ pub spec fn connect(journeys: [Journey], count: Int) -> Bool {
 
 pub spec fn Village.is_well_formed(self) -> Bool {
   @stops.size >= 2 and connect(@journeys, @stops.size)
+}
+
+// Whether a journey costs more than the way back.
+pub spec fn Village.is_uneven(self, journey: Journey) -> Bool {
+  any back in @journeys { back.is_way_back_of(journey) and back.fare < journey.fare }
 }
 
 pub fn Village.yearly_income(self) -> Int { @journeys.sum(journey => journey.trips * journey.fare) }
