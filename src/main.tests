@@ -1,7 +1,11 @@
 // These tests run the real command on a simulated machine.
+import csv
 import server/scenarios {
   CommandResult, check_all_or_nothing, check_concurrent, run_command, write_file,
 }
+import ./samples { FewStops, each_stop_alone, model_fare, model_least_loss, model_loss }
+import ./typed_files { typable_village, type_in }
+import ./village { Journey }
 
 const fares_text = ",Hall,Post,Farm,Spa\nPost,100\nFarm,300,300\nSpa,500,500,200\n"
 const ridership_text = "from,to,trips\nHall,Spa,10\nFarm,Post,70\nSpa,Farm,1000\n"
@@ -148,5 +152,129 @@ test "a damaged file is planned or refused, and never crashes the command" (
     ran = run_command("fares --ridership trips --protected kept --zones 2 --out plan")
     expect ran.exit_code is 0 | 1 | 2
     expect (ran.exit_code == 0) == (scenarios.read_file("plan/zones.csv") is not none)
+  })
+}
+
+fn rows_of(path: Str) -> List<List<Text>> {
+  text = scenarios.read_file(path) else panic("{path} wasn't written")
+  csv.rows(text, ',').map(row => row.map(cell => csv.unescape_formula(cell)))
+}
+
+// Returns each stop's zone, counted from 0.
+fn expect_zones_file(village: Village, limit: Int) -> List<Size> {
+  rows = rows_of("plan/zones.csv")
+  expect rows[0] == ["stop", "zone"] and rows[1..].map(row => row[0]) == village.stops
+  zone_of = rows[1..].map(row => Size((row[1].to_int() else panic("{row} has no zone")) - 1))
+  in_order = Set.of(zone_of).keys()
+  expect in_order.size <= limit and in_order == List.filled_by(in_order.size, zone => Size(zone))
+  zone_of
+}
+
+fn expect_prices_file(village: Village, zone_of: [Size]) {
+  count = Set.of(zone_of).size
+  var rows = List.filled(count + 1, List.filled(count + 1, Text("")))
+  rows[0][0] = "zone"
+  for zone in 1..=count {
+    rows[0][zone] = "{zone}"
+    rows[zone][0] = "{zone}"
+  }
+
+  for journey in village.journeys {
+    rows[zone_of[journey.from] + 1][zone_of[journey.to] + 1] =
+      "{model_fare(village, zone_of, journey)}"
+  }
+
+  expect rows_of("plan/prices.csv") == rows
+}
+
+// The journeys that these zones make cheaper, each with its new fare.
+fn model_cuts(village: Village, zone_of: [Size]) -> List<(Journey, Int)> {
+  village.journeys
+    .map(journey => (journey, model_fare(village, zone_of, journey)))
+    .filter(((journey, fare)) => fare != journey.fare)
+}
+
+fn expect_changes_file(village: Village, zone_of: [Size]) {
+  var rows: List<List<Text>> = [["from", "to", "old_fare", "new_fare", "trips", "yearly_cost"]]
+  cuts = model_cuts(village, zone_of)
+  for (journey, fare) in cuts.sorted_by(
+    ((journey, fare)) => journey.trips * (fare - journey.fare)
+  ) {
+    (from, to) = (village.stops[journey.from], village.stops[journey.to])
+    cost = journey.trips * (journey.fare - fare)
+    rows.push([from, to, "{journey.fare}", "{fare}", "{journey.trips}", "{cost}"])
+  }
+
+  expect rows_of("plan/changes.csv") == rows
+}
+
+fn expect_summary(summary: Str, village: Village, zone_of: [Size]) {
+  journeys = village.journeys
+  before = journeys.sum(journey => journey.trips * journey.fare)
+  after = journeys.sum(journey => journey.trips * model_fare(village, zone_of, journey))
+  lines = summary.lines()
+  expect lines[0].starts_with("{village.stops.size} stops in ")
+  expect lines[0].ends_with(" became {Set.of(zone_of).size.with_noun("zone", "zones")}.")
+  expect lines[1] == "Cheaper journeys:   {model_cuts(village, zone_of).size} of {journeys.size}"
+  expect lines[2] == "Protected journeys: {journeys.count(journey => journey.is_protected)} kept"
+  expect lines[3]
+    == "Yearly cost:        ¥{(before - after).with_commas()} "
+      + "(income goes from ¥{before.with_commas()} to ¥{after.with_commas()})"
+  expect lines[4] == "No other choice of zones keeps the protected fares and loses less."
+
+  uneven_count = model_cuts(village, each_stop_alone(village)).size
+  expect lines.size == if uneven_count == 0 { 5 } else { 6 }
+  expect uneven_count == 0 or lines[5].starts_with("Note: {uneven_count} journey")
+}
+
+// The lines of a refusal whose nearest plan has these zones.
+fn refused_journeys(village: Village, zone_of: [Size]) -> List<Text> {
+  model_cuts(village, zone_of).filter(cut => cut.0.is_protected).map(((journey, fare)) => {
+    (from, to) = (village.stops[journey.from], village.stops[journey.to])
+    "  {from} → {to}: ¥{journey.fare.with_commas()} to ¥{fare.with_commas()}"
+  })
+}
+
+fn expect_refusal(message: Str, village: Village, limit: Int) {
+  lines = message.lines().map(line => copy line)
+  uneven = refused_journeys(village, each_stop_alone(village))
+  if uneven.is_empty() {
+    expect lines[1].starts_with("It can't be done without more zones.")
+    expect samples.all_zonings(village.stops.size, limit)
+      .any(zone_of => refused_journeys(village, zone_of) == lines[2..])
+  } else {
+    expect lines[1].ends_with("the way back is cheaper:") and lines[2..] == uneven
+  }
+}
+
+type FewZones = Int where 1 <= it <= 4
+
+test "however a village is typed in, the files and the summary are the model's" (
+  size: FewStops,
+  limit: FewZones,
+  seed: Int,
+) with scenarios {
+  set_time_limit(120s)
+  village = typable_village(size, seed)
+  typed = type_in(village, seed)
+  with_tool(() => {
+    write_file("fares", typed.fares)
+    write_file("trips", typed.ridership)
+    write_file("kept", typed.protected)
+    ran = run_command("fares --ridership trips --protected kept --zones {limit} --out plan")
+    if model_least_loss(village, limit) is some(least) {
+      expect ran.exit_code == 0 and ran.stderr == ""
+      zone_of = expect_zones_file(village, limit)
+      expect model_loss(village, zone_of) == least
+      expect_prices_file(village, zone_of)
+      expect_changes_file(village, zone_of)
+      expect_summary(ran.stdout, village, zone_of)
+    } else {
+      expect ran.exit_code == 1 and ran.stdout == ""
+      expect_refusal(ran.stderr, village, limit)
+      expect ["zones", "prices", "changes"].all(
+        name => scenarios.read_file("plan/{name}.csv") is none
+      )
+    }
   })
 }

@@ -74,7 +74,7 @@ pub fn each_stop_alone(village: Village) -> List<Size> {
 }
 
 // Every way to put `size` stops in at most `limit` zones, numbered by their first stops.
-fn all_zonings(size: Int, limit: Int) -> List<List<Size>> {
+pub fn all_zonings(size: Int, limit: Int) -> List<List<Size>> {
   if size == 0 { return [[]] }
   var zonings = List<List<Size>>()
   for earlier in all_zonings(size - 1, limit) {
