@@ -3,8 +3,8 @@ import ./samples { FewStops, each_stop_alone, model_least_loss, model_loss, rand
 type FewZones = Int where 1 <= it <= 4
 
 // The other searches usually hand this one the best layout already, so here it gets the worst.
-test "it finds the best layout from the worst" (size: FewStops, limit: FewZones, seed: Int) {
-  set_time_limit(120s)
+// Returns whether it's sure of its answer, which then has to be the best.
+fn search_from_the_worst(size: FewStops, limit: FewZones, seed: Int, max_steps: Int) -> Bool {
   var village = random_village(size, seed)
 
   // The command refuses a protected journey that's dearer than the way back before it searches.
@@ -17,8 +17,28 @@ test "it finds the best layout from the worst" (size: FewStops, limit: FewZones,
 
   stops = Grid.of_stops(village)
   worst = Layout.new(stops, List.filled_by(size, _ => some(Zone(0))), limit)
-  outcome = search(stops, worst, 1_000_000)
+  outcome = search(stops, worst, max_steps)
   loss = model_loss(village, outcome.best.finished_zones())
-  expect outcome.is_complete
-  expect model_least_loss(village, limit) == if loss.0 == 0 { some(loss) } else { none }
+  if outcome.is_complete {
+    expect model_least_loss(village, limit) == if loss.0 == 0 { some(loss) } else { none }
+  }
+
+  outcome.is_complete
+}
+
+test "it finds the best layout from the worst" (size: FewStops, limit: FewZones, seed: Int) {
+  set_time_limit(120s)
+  expect search_from_the_worst(size, limit, seed, 1_000_000)
+}
+
+type FewSteps = Int where 0 <= it <= 2_000
+
+test "wherever its steps run out, it's only sure of the best layout" (
+  size: FewStops,
+  limit: FewZones,
+  seed: Int,
+  max_steps: FewSteps,
+) {
+  set_time_limit(120s)
+  _ = search_from_the_worst(size, limit, seed, max_steps)
 }

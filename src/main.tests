@@ -123,6 +123,14 @@ test "an earlier plan or an input is never overwritten" with scenarios {
   })
 }
 
+test "the folder may be an empty one that's already there" with scenarios {
+  with_tool(() => {
+    scenarios.main_host().edit_disk(disk => { disk.folders["plan"] = true })
+    expect run_command("fares --ridership trips --zones 2 --out plan").exit_code == 0
+    expect lines_of("plan/prices.csv") == ["zone,1,2", "1,100,300", "2,300,200"]
+  })
+}
+
 test "whatever fails, the folder has all three files or none" with scenarios {
   set_time_limit(120s)
   with_tool(() => check_all_or_nothing("fares --ridership trips --zones 2 --out plan"))
