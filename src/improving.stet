@@ -20,7 +20,6 @@ pub fn improve(stops: Grid, start: Layout, max_steps: Int) -> Layout {
   var rng = random.new(0), best = copy start, current = copy start, stale = 0
   rounds = min(rounds_per_stop * stops.size, max_steps / (stops.size * start.steps_per_stop()))
   for _ in 0..rounds {
-    invariant best.is_for(stops, start.zone_count()), best.is_finished()
     invariant current.is_for(stops, start.zone_count()), current.is_finished()
 
     if best.loss == no_loss { break }

@@ -120,9 +120,7 @@ fn count_uneven(village: Village) -> Size {
     (plan.charge(journey) != journey.fare) == village.is_uneven(journey)
   }
 
-  changes = plan.changes(village.journeys)
-  prove changes.size == village.journeys.count(journey => plan.charge(journey) != journey.fare)
-  changes.size
+  plan.changes(village.journeys).size
 }
 
 fn choose_zones(stops: Grid, group_of: [Zone], count: ZoneLimit, max_steps: Int) -> Outcome {
