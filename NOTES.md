@@ -14,10 +14,12 @@
 2. Every fare is a whole number of yen.
 3. Each stop is in exactly one zone, and there are no more zones than the app allows.
 4. A protected journey keeps its exact fare, or the command says that it couldn't fit it.
-5. Every journey whose price changes is listed, with what that costs the village in a year.
+5. Every journey whose price changes is listed once, with what that costs the village in a year. Those
+   costs add up to the summary's, which is the old income less the new.
 6. No price between two zones is lower than rule 1 makes it.
 7. The zones, prices and changes in a folder are from one run, and no file of the village's is
    overwritten.
+8. A refusal names at least one journey. Each is protected and would be cut, for the reason given.
 
 ## Other rules that a user would notice
 - Between plans that lose the same income, the one that cuts the fewest yen from all fares wins, so a
@@ -29,6 +31,8 @@
 - Zones are numbered from 1, in the order of their first stops in the fare table.
 - A fare above 0 from a stop to itself is a journey like any other. A 0 there is ignored, but between
   two stops it's a free ride.
+- A comma in a number needs quotes, as a spreadsheet gives it. Without them, 1,200 is two cells, which
+  is only noticed if that makes the row longer than the first.
 - Names match whatever their case, the spaces around them or the width of their characters. They're
   written as the top of the fare table spells them, with a ' before one that a spreadsheet would run
   as a formula.
