@@ -79,6 +79,12 @@ fn save_plan(options: Options, village: Village, plan: Plan, changes: [Change]) 
   proved require plan.keeps_promises(village, options.zones)
   proved require plan.has_changes(village.journeys, changes)
   proved require changes.all_distinct(change => change.journey.ends())
+  claim if succeeds {
+    report.zones_file(village, plan) returned _
+      and report.prices_file(plan) returned _
+      and report.changes_file(village, changes) returned _
+      and file_trees.save_tree_with returned _
+  }
 
   files = [
     ("zones.csv", report.zones_file(village, plan)),
