@@ -109,6 +109,21 @@ test "a mistake in the input names its file and line" with scenarios {
   })
 }
 
+test "a footnote's mark isn't read as a digit" with scenarios {
+  with_tool(() => {
+    write_file("noted", ",Hall,Farm\nFarm,300①\n")
+    write_file("none", "from,to,trips\n")
+    expect run_command("noted --ridership none --zones 2 --out plan") == bad_input(
+      `noted, line 2: the fare to "Hall" is "300①", `
+        + "which isn't a whole number of yen from 0 to 1,000,000,000"
+    )
+
+    write_file("noted", "from,to,trips\nHall,Spa,12²\n")
+    expect run_command("fares --ridership noted --zones 2 --out plan")
+      == bad_input(`noted, line 2: "12²" isn't a whole number of trips`)
+  })
+}
+
 test "an earlier plan or an input is never overwritten" with scenarios {
   with_tool(() => {
     write_file("plan/zones.csv", "earlier")
