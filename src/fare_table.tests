@@ -1,3 +1,5 @@
+import ./samples { characters_where }
+
 fn fares_in(text: Str) -> List<(Int, Int, Int)> {
   FareTable.read(text).journeys().map(journey => (journey.from, journey.to, journey.fare))
 }
@@ -27,6 +29,14 @@ test "a fare from a stop to itself is a journey, unless it's 0" {
 expect parse_fare(each("1200", "¥1,200", "￥１２００", "1,200円")) == 1200
 expect parse_fare("1000000000") == max_fare
 expect parse_fare(each("1000000001", "-100", "99.5", "円", "free")) is none
+
+test "only a digit or a sign for yen can be added to a fare" {
+  set_time_limit(120s)
+  expect characters_where(c => parse_fare("{c}300") is not none)
+    == "0123456789¥０１２３４５６７８９￥"
+  expect characters_where(c => parse_fare("300{c}") is not none)
+    == "0123456789円０１２３４５６７８９"
+}
 
 test "each mistake in a table is named, with its line" {
   expect problem_in(",A\nA,\n")

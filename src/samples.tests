@@ -89,3 +89,13 @@ pub fn model_least_loss(village: Village, limit: Int) -> (Int, Int, Int)? {
   losses = all_zonings(village.stops.size, limit).map(zone_of => model_loss(village, zone_of))
   losses.filter(loss => loss.0 == 0).min()
 }
+
+// The characters, out of all Unicode's, that pass a test.
+pub fn characters_where(passes: fn(Char) -> Bool) -> Text {
+  var found = ""
+  for code in 0..=0x10ffff {
+    if Char.of(u32(code)) is some(c) and passes(c) { found.push_char(c) }
+  }
+
+  found
+}

@@ -1,9 +1,17 @@
+import ./samples { characters_where }
+
 expect whole_number("0") == 0
 expect whole_number("1,200") == 1200
 expect whole_number("１，２００") == 1200
 
 expect whole_number(each("", "-1", "1.5", "1,20", ",200", "1200,000", "1 2", "9".repeat(20)))
   is none
+
+test "a number has only digits and commas, of either width" {
+  set_time_limit(120s)
+  expect characters_where(c => whole_number("1{c}200") is not none)
+    == ",0123456789，０１２３４５６７８９"
+}
 
 expect name_key("ﾊﾞｽ停Ａ") == name_key("バス停a")
 
