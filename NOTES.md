@@ -31,6 +31,7 @@
 - Zones are numbered from 1, in the order of their first stops in the fare table.
 - A fare above 0 from a stop to itself is a journey like any other. A 0 there is ignored, but between
   two stops it's a free ride.
+- A number with a footnote's mark, such as 300① or 300², is refused.
 - A comma in a number needs quotes, as a spreadsheet gives it. Without them, 1,200 is two cells, which
   is only noticed if that makes the row longer than the first.
 - Names match whatever their case, the spaces around them or the width of their characters. They're

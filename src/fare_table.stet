@@ -61,7 +61,7 @@ fn FareTable.add_row(edit self, row: Row) {
 }
 
 fn parse_fare(cell: Str) -> Yen? {
-  Yen.of(try sheet.whole_number(unicode.nfkc(cell).trim_prefix("¥").trim_suffix("円")))
+  Yen.of(try sheet.whole_number(sheet.narrowed(cell).trim_prefix("¥").trim_suffix("円")))
 }
 
 // Returns the stop that a cell names.

@@ -48,9 +48,20 @@ fn filled_rows(text: Str) -> List<Row> {
 // Two names are the same if their keys are. Case and the width of characters don't count.
 pub fn name_key(name: Str) -> Text { unicode.name_key(unicode.nfkc(name)) }
 
+// Makes full-width characters narrow. NFKC on the whole cell would also make a digit of a
+// footnote's mark, such as ① or ².
+pub fn narrowed(cell: Str) -> Text {
+  var narrow = ""
+  for c in cell.chars {
+    if c is '！'..='～' | '￥' { narrow.add(unicode.nfkc(c.text())) } else { narrow.push_char(c) }
+  }
+
+  narrow
+}
+
 // Reads a number such as 1200, 1,200 or １２００.
 pub fn whole_number(cell: Str) -> Int? {
-  plain = unicode.nfkc(cell)
+  plain = narrowed(cell)
   groups = plain.split(',').list()
   is_grouped = 1 <= groups[0].size <= 3 and groups[1..].all(group => group.size == 3)
   if groups.size > 1 and not is_grouped { return none }
