@@ -124,6 +124,25 @@ test "a footnote's mark isn't read as a digit" with scenarios {
   })
 }
 
+test "a fare of 1,000 without quotes isn't read as ¥1" with scenarios {
+  with_tool(() => {
+    write_file("typed", ",Hall,Farm,Spa\nFarm,300\nSpa,500,1,000\n")
+    write_file("none", "from,to,trips\n")
+    expect run_command("typed --ridership none --zones 3 --out plan") == bad_input(
+      `typed, line 3: "1,000" could be one fare or two. `
+        + "Leave out the comma if it's one, or put 円 after the first if it's two"
+    )
+  })
+}
+
+test "1,200 trips without quotes aren't read as 1" with scenarios {
+  with_tool(() => {
+    write_file("typed", "from,to,trips,note\nHall,Spa,1,200,\n")
+    expect run_command("fares --ridership typed --zones 3 --out plan")
+      == bad_input("typed, line 2: this row has more cells than the first row")
+  })
+}
+
 test "an earlier plan or an input is never overwritten" with scenarios {
   with_tool(() => {
     write_file("plan/zones.csv", "earlier")
