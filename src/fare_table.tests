@@ -1,4 +1,5 @@
-import ./samples { characters_where }
+import ./samples { FewStops, characters_where }
+import ./typed_files { typable_village, type_in }
 
 fn fares_in(text: Str) -> List<(Int, Int, Int)> {
   FareTable.read(text).journeys().map(journey => (journey.from, journey.to, journey.fare))
@@ -36,6 +37,23 @@ test "only a digit or a sign for yen can be added to a fare" {
     == "0123456789¥０１２３４５６７８９￥"
   expect characters_where(c => parse_fare("300{c}") is not none)
     == "0123456789円０１２３４５６７８９"
+}
+
+test "a table is refused if a fare loses its quotes, whatever its shape" (
+  size: FewStops,
+  seed: Int,
+) {
+  village = typable_village(size, seed)
+  typed = type_in(village, seed).fares
+  for fare in Set.of(village.journeys.map(journey => journey.fare.with_commas())) {
+    spellings: List<Text> = [fare, "¥{fare}", "{fare}円"]
+    for cell in spellings {
+      slipped = typed.replace("\"{cell}\"", cell)
+      if slipped != typed {
+        expect FareTable.read(slipped) fails Problem { line: some(_), .. }
+      }
+    }
+  }
 }
 
 test "each mistake in a table is named, with its line" {

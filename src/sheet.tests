@@ -33,3 +33,14 @@ test "a file that can't be read as rows is refused" {
   shift_jis: List<u8> = [0x96, 0xf0, 0x8f, 0xea]
   expect read(shift_jis) fails Problem { message: "this isn't UTF-8. Save it as \"CSV UTF-8\"", .. }
 }
+
+test "a full row is refused if a number loses its quotes, whichever cells are blank" (
+  filled: List<Bool>,
+  column: u8,
+) {
+  var cells = filled.map(is_filled => Text(if is_filled { "7" } else { "" }))
+  cells.insert(Int(column) % (cells.size + 1), `"1,200"`)
+  text = cells.map(_ => Text("name")).join(",") + "\n" + cells.join(",")
+  expect read(text).rows[0].cells.has("1,200")
+  expect read(text.replace(`"`, "")) fails Problem { line: some(2), .. }
+}
