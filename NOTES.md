@@ -32,8 +32,9 @@
 - A fare above 0 from a stop to itself is a journey like any other. A 0 there is ignored, but between
   two stops it's a free ride.
 - A number with a footnote's mark, such as 300① or 300², is refused.
-- A comma in a number needs quotes, as a spreadsheet gives it. Without them, 1,200 is two cells, which
-  is only noticed if that makes the row longer than the first.
+- A comma in a number needs quotes, as a spreadsheet gives it. A row with more cells than the first is
+  refused, even if the extra ones are blank. So is a fare of ¥1 to ¥9 that could be the start of the
+  next cell's, as in 1,200, unless it's written as 1円.
 - Names match whatever their case, the spaces around them or the width of their characters. They're
   written as the top of the fare table spells them, with a ' before one that a spreadsheet would run
   as a formula.

@@ -53,6 +53,15 @@ fn FareTable.add_row(edit self, row: Row) {
         + "which isn't a whole number of yen from 0 to {max_fare.with_commas()}"
     )
 
+    // A short row has room for an unquoted 1,200, which is far likelier than ¥1 and then ¥200.
+    joined = "{cell},{row.cell(to + 2)}"
+    if 1 <= fare <= 9 and parse_fare(joined) is not none {
+      fail row.problem(
+        "\"{joined}\" could be one fare or two. "
+          + "Leave out the comma if it's one, or put 円 after the first if it's two"
+      )
+    }
+
     // A 0 from a stop to itself only fills the diagonal. As a fare, it'd make its whole zone free.
     fares.push(if from == to and fare == 0 { none } else { fare })
   }

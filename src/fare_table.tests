@@ -56,6 +56,11 @@ test "a table is refused if a fare loses its quotes, whatever its shape" (
   }
 }
 
+test "a low fare isn't taken for the start of the next one" {
+  (cell, fare) = each(("0", 0), ("1円", 1), ("10", 10))
+  expect fares_in(",A,B,C\nA,,{cell},200\nB,,,300\n")[..2] == [(0, 1, fare), (0, 2, 200)]
+}
+
 test "each mistake in a table is named, with its line" {
   expect problem_in(",A\nA,\n")
     == "1: expected a corner cell and then two or more stops, between commas"

@@ -23,26 +23,37 @@ pub fn read(bytes: [u8]) -> Sheet {
   }
 
   if rows.is_empty() { fail Problem { message: "the file is empty" } }
-  header = rows.remove(0)
+  var header = rows.remove(0)
 
-  // This also catches an unquoted 1,200, which would otherwise be read as 1.
-  if rows.first_where(row => row.cells.size > header.cells.size) is some(row) {
+  // An unquoted 1,200 moves the rest of its row along, so even an extra cell that's blank counts.
+  if rows.first_where(row => row.is_wider_than(header)) is some(row) {
     fail row.problem("this row has more cells than the first row")
   }
 
+  header.drop_padding()
+  for edit row in rows { row.drop_padding() }
   Sheet { header, rows }
 }
 
 fn filled_rows(text: Str) -> List<Row> {
   var reader = csv.reader(text, ','), rows = List<Row>()
   while reader.next() {
-    var cells = reader.row.map(cell => copy unicode.trim(cell))
-    last = cells.find_last_where(cell => not cell.is_empty()) else continue
-    cells.truncate(last + 1)
-    rows.push(Row { line: reader.line, cells })
+    row = Row { line: reader.line, cells: reader.row.map(cell => copy unicode.trim(cell)) }
+    if row.filled_size() > 0 { rows.push(row) }
   }
 
   rows
+}
+
+// How many cells there are, up to the last one that isn't blank.
+fn Row.filled_size(self) -> Size {
+  if @cells.find_last_where(cell => not cell.is_empty()) is some(last) { last + 1 } else { 0 }
+}
+
+fn Row.drop_padding(edit self) { @cells.truncate(@filled_size()) }
+
+fn Row.is_wider_than(self, other: Row) -> Bool {
+  @cells.size > other.cells.size or @filled_size() > other.filled_size()
 }
 
 // Two names are the same if their keys are. Case and the width of characters don't count.
