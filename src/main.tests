@@ -52,6 +52,25 @@ test "matching stops are parted if that keeps a protected fare" with scenarios {
   })
 }
 
+test "matching stops aren't parted for nothing" with scenarios {
+  with_tool(() => {
+    // A matches F, and B matches E.
+    fares = """
+      ,A,B,C,D,E,F
+      B,100
+      C,100,200
+      D,100,100,100
+      E,100,100,200,100
+      F,200,100,100,100,100
+      """
+    write_file("hamlets", fares)
+    write_file("none", "from,to,trips\n")
+    expect run_command("hamlets --ridership none --zones 2 --out plan").exit_code == 0
+    zones = rows_of("plan/zones.csv")[1..].map(row => row[1])
+    expect zones[0] == zones[5] and zones[1] == zones[4]
+  })
+}
+
 test "the summary points out fares that differ by direction" with scenarios {
   with_tool(() => {
     write_file("padded", ",Hall,Farm\nHall,0,0\nFarm,300,0\n")
