@@ -44,6 +44,21 @@ pub fn village_of(size: Int, fare: fn(Int, Int) -> Int) -> Village {
   Village { stops: List.filled_by(size, stop => "S{stop}"), journeys }
 }
 
+// A village of hamlets, whose stops have matching fares. About `protected` journeys are protected.
+pub fn village_of_hamlets(size: Int, hamlets: Int, protected: Int, seed: Int) -> Village {
+  var rng = random.new(seed)
+  fares = List.filled_by(hamlets, _ => List.filled_by(hamlets, _ => 100 * rng.between(2, 7)))
+  var village =
+    village_of(size, (a, b) => fares[min(a % hamlets, b % hamlets)][max(a % hamlets, b % hamlets)])
+  ridden_chance = 0.1 * F64(rng.below(4))
+  for edit journey in village.journeys {
+    journey.trips = if rng.chance(ridden_chance) { rng.below(60) } else { 0 }
+    journey.is_protected = rng.below(size * size) < protected
+  }
+
+  village
+}
+
 // The most that the app can charge for a journey without overcharging another between its zones.
 pub fn model_fare(village: Village, zone_of: [Size], journey: Journey) -> Int {
   ends = (zone_of[journey.from], zone_of[journey.to])

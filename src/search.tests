@@ -1,5 +1,6 @@
 import ./samples {
   FewStops, each_stop_alone, model_fare, model_least_loss, model_loss, random_village, village_of,
+  village_of_hamlets,
 }
 import ./village { Journey, max_fare, max_yearly_trips }
 
@@ -68,6 +69,49 @@ test "a small village gets the best plan there is, or a true refusal" (
 ) {
   set_time_limit(120s)
   expect_the_models_plan(random_village(size, seed), limit, 50_000)
+}
+
+// Numbers the groups of matching stops, in a village whose fares are the same both ways.
+fn model_groups(village: Village) -> List<Size> {
+  fares = Map.of(village.journeys, journey => ((journey.from, journey.to), journey.fare))
+  stops = each_stop_alone(village)
+  firsts = stops.map(
+    a => stops.find_where(b => stops.all(other => {
+      other == a or other == b or fares.get((a, other)) == fares.get((b, other))
+    })) else panic("a stop matches itself")
+  )
+
+  founders = Set.of(firsts).keys()
+  firsts.map(first => founders.find(first) else panic("it's there"))
+}
+
+type SomeStops = Int where 12 <= it <= 24
+type FewHamlets = Int where 4 <= it <= 6
+
+// The steps are enough to try every choice for the groups, but seldom for the stops.
+test "matching stops are only parted to beat every plan that keeps them together" (
+  size: SomeStops,
+  hamlets: FewHamlets,
+  limit: FewZones,
+  seed: Int,
+) {
+  set_time_limit(120s)
+  village = village_of_hamlets(size, hamlets, 2, seed)
+  group_of = model_groups(village)
+  group_count = Set.of(group_of).size
+  together = samples.all_zonings(group_count, limit)
+      .map(zone_of => model_loss(village, group_of.map(group => zone_of[group])))
+      .min()
+    else panic("one zone is a choice")
+  found = find_plan(village, limit, 10_000) catch _ {
+    expect together.0 > 0
+    return
+  }
+
+  zone_of = found.plan.zone_of
+  pieces = Set.of(each_stop_alone(village).map(stop => (group_of[stop], zone_of[stop])))
+  loss = model_loss(village, zone_of)
+  expect if pieces.size > group_count { loss < together } else { loss <= together }
 }
 
 test "a search that's cut short doesn't claim to be sure" {
