@@ -1,6 +1,6 @@
 // Makes the first choice of zones: groups the stops whose fares match, and then merges groups.
 import ./loss { Grid, Loss, no_journeys, no_loss }
-import ./plan { Zone, ZoneLimit, count_zones, is_zoning }
+import ./plan { Zone, ZoneLimit, is_zoning }
 
 // Returns each stop's group. Stops match if they can share a zone without changing any fare.
 pub fn matching_groups(stops: Grid) -> List<Zone> {
@@ -42,18 +42,18 @@ fn loss_inside(grid: Grid, a: Size, b: Size) -> Loss {
 }
 
 // Merges the two groups that lose the least, again and again, until no more than `limit` are left.
-pub fn merge_groups(stops: Grid, group_of: [Zone], limit: ZoneLimit) -> List<Zone> {
-  proved require is_zoning(group_of, stops.size, stops.size)
-  claim is_zoning(result, stops.size, limit)
+// Returns each group's zone.
+pub fn merge_groups(groups: Grid, limit: ZoneLimit) -> List<Zone> {
+  claim is_zoning(result, groups.size, limit)
 
-  group_count = count_zones(group_of)
-  var grid = stops.between_sets(group_of.map(group => some(group)), group_count)
+  group_count = groups.size
+  var grid = copy groups
   var live = List.filled_by(group_count, group => Size(group))
-  var merges = possible_merges(grid), zone_of = copy group_of
+  var merges = possible_merges(grid), zone_of = copy live
   prove every group in 0..group_count { live[group] == group and live.has(group) }
   prove every group in live { group < grid.size }
   while live.size > limit {
-    invariant zone_of.size == stops.size, grid.size == group_count
+    invariant zone_of.size == group_count, grid.size == group_count
     invariant every group in live { group < group_count }
     invariant every zone in zone_of { live.has(zone) }
     invariant every merge in merges {

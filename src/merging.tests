@@ -49,5 +49,7 @@ test "each merge is the one that loses least" (size: SomeStops, limit: FewZones,
   village = random_village(size, seed)
   stops = Grid.of_stops(village)
   group_of = matching_groups(stops)
-  expect merge_groups(stops, group_of, limit) == model_merge(village, group_of, limit)
+  groups = stops.between_sets(group_of.map(group => some(group)), Set.of(group_of).size)
+  zone_of_group = merge_groups(groups, limit)
+  expect group_of.map(group => zone_of_group[group]) == model_merge(village, group_of, limit)
 }

@@ -123,11 +123,24 @@ fn count_uneven(village: Village) -> Size {
   plan.changes(village.journeys).size
 }
 
+// Zones the groups first, and then the stops. Neither step takes a layout that isn't better than
+// the one it was given, so matching stops are only parted for a gain.
 fn choose_zones(stops: Grid, group_of: [Zone], count: ZoneLimit, max_steps: Int) -> Outcome {
   proved require stops.size > 0, is_zoning(group_of, stops.size, stops.size)
   claim result.best.is_for(stops, count), result.best.is_finished()
 
-  merged = merging.merge_groups(stops, group_of, count)
-  start = Layout.new(stops, merged.map(zone => some(zone)), count)
-  exhausting.search(stops, improving.improve(stops, start, max_steps), max_steps / 2)
+  groups = stops.between_sets(group_of.map(group => some(group)), count_zones(group_of))
+  unparted = refine(groups, merging.merge_groups(groups, count), count, max_steps)
+  if groups.size == stops.size { return unparted }
+  zone_of_group = unparted.best.finished_zones()
+  refine(stops, group_of.map(group => zone_of_group[group]), count, max_steps)
+}
+
+// Looks for better zones than `zone_of`, for places that are either stops or groups of them.
+fn refine(places: Grid, zone_of: [Zone], count: ZoneLimit, max_steps: Int) -> Outcome {
+  proved require places.size > 0, is_zoning(zone_of, places.size, count)
+  claim result.best.is_for(places, count), result.best.is_finished()
+
+  start = Layout.new(places, zone_of.map(zone => some(zone)), count)
+  exhausting.search(places, improving.improve(places, start, max_steps), max_steps / 2)
 }
