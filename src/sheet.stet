@@ -23,16 +23,14 @@ pub fn read(bytes: [u8]) -> Sheet {
   }
 
   if rows.is_empty() { fail Problem { message: "the file is empty" } }
-  var header = rows.remove(0)
+  header = rows.remove(0)
 
   // An unquoted 1,200 moves the rest of its row along, so even an extra cell that's blank counts.
   if rows.first_where(row => row.is_wider_than(header)) is some(row) {
     fail row.problem("this row has more cells than the first row")
   }
 
-  header.drop_padding()
-  for edit row in rows { row.drop_padding() }
-  Sheet { header, rows }
+  Sheet { header: header.unpadded(), rows: rows.map(row => row.unpadded()) }
 }
 
 fn filled_rows(text: Str) -> List<Row> {
@@ -50,7 +48,7 @@ fn Row.filled_size(self) -> Size {
   if @cells.find_last_where(cell => not cell.is_empty()) is some(last) { last + 1 } else { 0 }
 }
 
-fn Row.drop_padding(edit self) { @cells.truncate(@filled_size()) }
+fn Row.unpadded(self) -> Row { Row { line: @line, cells: @cells[..@filled_size()] } }
 
 fn Row.is_wider_than(self, other: Row) -> Bool {
   @cells.size > other.cells.size or @filled_size() > other.filled_size()
