@@ -128,6 +128,17 @@ test "a mistake in the input names its file and line" with scenarios {
   })
 }
 
+test "a cell can't hide the message about it, or add a line" with scenarios {
+  with_tool(() => {
+    write_file("kept", "from,to\nHall,\"\u{1b}[8m\nSpa\"\n")
+    expect run_command("fares --ridership trips --protected kept --zones 2 --out plan")
+      == bad_input(
+        "kept, line 2: \"\u{fffd}[8m\u{fffd}Spa\" "
+          + "isn't one of the stops along the top of the fare table"
+      )
+  })
+}
+
 test "a footnote's mark isn't read as a digit" with scenarios {
   with_tool(() => {
     write_file("noted", ",Hall,Farm\nFarm,300①\n")
