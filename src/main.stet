@@ -2,6 +2,7 @@
 import cli
 import file_trees
 import io
+import printf
 import system
 import ./fare_table { FareTable }
 import ./journey_lists
@@ -53,7 +54,8 @@ fn read_file<T: Owned>(file: cli.File, parse: fn([u8]) -> T fails sheet.Problem)
   bytes = io.read(file.path()) catch e { fail Failure { exit: :bad_input, message: e.unquoted() } }
   parse(bytes) catch problem {
     place = if problem.line is some(line) { "{file.text()}, line {line}" } else { file.text() }
-    fail Failure { exit: :bad_input, message: "{place}: {problem.message}" }
+    message = printf.replace_control_chars("{place}: {problem.message}")
+    fail Failure { exit: :bad_input, message }
   }
 }
 
