@@ -40,7 +40,9 @@ claim before save_plan(options, village, _, _) {
     and last read_village(options) returned village
 }
 
-// What's printed is the summary of the plan and the changes that were saved.
+// Apart from --help, what's printed is the summary of the plan and the changes that were saved.
+claim never uses Console except [io.write_stdout, cli.read, cli.report]
+
 claim before io.write_stdout(printed) {
   last report.summary(_, _, _) returned summary and printed == summary
 }

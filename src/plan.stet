@@ -42,7 +42,14 @@ pub fn count_zones(zone_of: [Zone]) -> Size {
   if zone_of.max() is some(highest) { highest + 1 } else { 0 }
 }
 
-pub fn Plan.zone_count(self) -> Size { count_zones(@zone_of) }
+pub fn Plan.zone_count(self) -> Size {
+  // The table of prices has this many rows: enough for every stop's zone, and none past the last.
+  claim every limit: Size {
+    is_zoning(@zone_of, @zone_of.size, limit) == (result <= limit)
+  }
+
+  count_zones(@zone_of)
+}
 
 // Whether one yen more on any price would overcharge somebody.
 pub spec fn Plan.has_highest_prices(self, journeys: [Journey]) -> Bool {

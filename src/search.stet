@@ -45,7 +45,7 @@ spec fn blames_ways_back(changes: [Change], village: Village) -> Bool {
 
 // All that a refusal says, apart from whether every other choice of zones was ruled out.
 pub spec fn Refusal.is_true_of(self, village: Village, limit: ZoneLimit) -> Bool {
-  match @obstacle {
+  @changes.size > 0 and match @obstacle {
     :cheaper_way_back => blames_ways_back(@changes, village)
     :too_few_zones | :none_found => (every journey in village.journeys {
       not (journey.is_protected and village.is_uneven(journey))
