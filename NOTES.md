@@ -3,11 +3,18 @@
 ## Open questions about the spec
 - **Does the app charge the same both ways?** "A price between each pair" is taken to mean so. Where
   the old table differs by direction, the dearer way is cut to the cheaper one or below.
-- **May stops with matching fares end up in different zones?** They start in one zone. Merging alone
-  can miss a plan that keeps a protected fare or loses much less income, so a better plan that the
-  search finds afterward may part them.
+- **May stops with matching fares end up in different zones?** They're parted only if that beats the
+  best plan found with every group whole: it keeps a protected fare, loses less income, or loses the same
+  and cuts fewer yen from fares. Never parting them would be closer to the spec's words, but would cost
+  some villages more, and refuse some that fit now.
 - **What is written when the protected journeys don't fit?** Nothing, so that a plan that breaks a
   promise can't be loaded into the app by mistake.
+- **Must every row be as long as the first?** Short rows are accepted, so that half a table is easy to
+  type. But a short row has room for a comma without quotes: a fare of 12,000 is then read as ¥12, and
+  1,200 trips as 1 if another column follows. Requiring full rows, as a spreadsheet saves them, would
+  catch most of these.
+- **Is a 0 between two stops a free ride?** It's taken to be one. So a table whose unused half is filled
+  with zeros makes every ride free, with only a note in the summary. It could be refused instead.
 
 ## Rules that must always hold
 1. No passenger pays more than before.
@@ -29,8 +36,9 @@
   costs more than the way back can never fit.
 - If the groups of matching stops already fit in the app, the spare zones aren't used.
 - Zones are numbered from 1, in the order of their first stops in the fare table.
-- A fare above 0 from a stop to itself is a journey like any other. A 0 there is ignored, but between
-  two stops it's a free ride.
+- A fare above 0 from a stop to itself is a journey like any other. A 0 there is ignored.
+- The fare table's first cell is the corner, whatever it says. If a half table has no corner, its first
+  stop is lost, which is only noticed if a row of one of the files names that stop.
 - A number with a footnote's mark, such as 300① or 300², is refused.
 - A comma in a number needs quotes, as a spreadsheet gives it. A row with more cells than the first is
   refused, even if the extra ones are blank. So is a fare of ¥1 to ¥9 that could be the start of the
@@ -38,5 +46,7 @@
 - Names match whatever their case, the spaces around them or the width of their characters. They're
   written as the top of the fare table spells them, with a ' before one that a spreadsheet would run
   as a formula.
+- `--out` is refused if it's `.` or a link, or if the folder above it doesn't exist. An empty folder is
+  replaced by a new one of the same name.
 - A fare may be at most ¥1,000,000,000, and a year's trips may add up to at most 1,000,000,000, so that
   every total is exact.
