@@ -36,7 +36,8 @@
   costs more than the way back can never fit.
 - If the groups of matching stops already fit in the app, the spare zones aren't used.
 - Zones are numbered from 1, in the order of their first stops in the fare table.
-- A fare above 0 from a stop to itself is a journey like any other. A 0 there is ignored.
+- A fare above 0 from a stop to itself is a journey like any other. A 0 or `free` there is ignored.
+- `free` may be in capitals or in full-width letters, but takes no ¥ or 円.
 - The fare table's first cell is the corner, whatever it says. If a half table has no corner, its first
   stop is lost, which is only noticed if a row of one of the files names that stop.
 - A number with a footnote's mark, such as 300① or 300², is refused.

@@ -3,15 +3,27 @@ import unicode
 import ./sheet { Problem, Row }
 import ./village { Journey, Stop, Yen, max_fare }
 
+// A dash is `:blank`. The word "free" and the number 0 are the same fare, but only 0 can be filler.
+type Cell = blank | free | yen(Yen)
+
+fn Cell.fare(self) -> Yen? {
+  match self {
+    :blank => none
+    :free => 0
+    :yen(fare) => fare
+  }
+}
+
 pub type FareTable {
   pub readonly stops: List<Text> = [],
   stop_by_key: Map<Text, Stop> = Map(),
 
   // The cells as they were written, by the stop that the row is for. A row may be short or missing.
-  rows: Map<Stop, List<Yen?>> = Map(),
+  rows: Map<Stop, List<Cell>> = Map(),
 }
 
 const marks_for_no_fare: List<Text> = ["", "-", "‐", "–", "—", "―", "−", "ー"]
+const words_for_free: List<Text> = ["free", "無料"]
 
 pub fn FareTable.read(bytes: [u8]) -> FareTable {
   claim if succeeds { result.stops.size >= 2 }
@@ -41,21 +53,16 @@ fn FareTable.add_stop(edit self, name: Str, header: Row) {
 fn FareTable.add_row(edit self, row: Row) {
   from = @stop_in(row, 0)
   if @rows.has(from) { fail row.problem("\"{@stops[from]}\" has two rows") }
-  var fares = List<Yen?>()
-  for to, cell in row.cells[1..] {
-    if marks_for_no_fare.has(unicode.nfkc(cell)) {
-      fares.push(none)
-      continue
-    }
-
-    fare = parse_fare(cell) else fail row.problem(
-      "the fare to \"{@stops[to]}\" is \"{cell}\", "
+  var cells = List<Cell>()
+  for to, text in row.cells[1..] {
+    cell = parse_cell(text) else fail row.problem(
+      "the fare to \"{@stops[to]}\" is \"{text}\", "
         + "which isn't a whole number of yen from 0 to {max_fare.with_commas()}"
     )
 
     // A short row has room for an unquoted 1,200, which is far likelier than ¥1 and then ¥200.
-    joined = "{cell},{row.cell(to + 2)}"
-    if 1 <= fare <= 9 and parse_fare(joined) is not none {
+    joined = "{text},{row.cell(to + 2)}"
+    if cell is :yen(1..=9) and parse_fare(joined) is not none {
       fail row.problem(
         "\"{joined}\" could be one fare or two. "
           + "Leave out the comma if it's one, or put 円 after the first if it's two"
@@ -63,10 +70,16 @@ fn FareTable.add_row(edit self, row: Row) {
     }
 
     // A 0 from a stop to itself only fills the diagonal. As a fare, it'd make its whole zone free.
-    fares.push(if from == to and fare == 0 { none } else { fare })
+    cells.push(if from == to and cell.fare() == 0 { :blank } else { cell })
   }
 
-  @rows[from] = fares
+  @rows[from] = cells
+}
+
+fn parse_cell(text: Str) -> Cell? {
+  if parse_fare(text) is some(fare) { return :yen(fare) }
+  if marks_for_no_fare.has(unicode.nfkc(text)) { return :blank }
+  if words_for_free.has(sheet.narrowed(text).lower_ascii()) { :free } else { none }
 }
 
 fn parse_fare(cell: Str) -> Yen? {
@@ -80,11 +93,14 @@ pub fn FareTable.stop_in(self, row: Row, column: Size) -> Stop {
     else fail row.problem("\"{name}\" isn't one of the stops along the top of the fare table")
 }
 
-fn FareTable.written_fare(self, from: Stop, to: Stop) -> Yen? { try (try @rows.get(from)).get(to) }
+fn FareTable.cell(self, from: Stop, to: Stop) -> Cell {
+  row = @rows.get(from) else return :blank
+  row.get(to) else :blank
+}
 
 // A blank cell has the fare of the way back, so that half of the table is enough.
 pub fn FareTable.fare(self, from: Stop, to: Stop) -> Yen? {
-  @written_fare(from, to) else @written_fare(to, from)
+  @cell(from, to).fare() else @cell(to, from).fare()
 }
 
 // Lists the journeys row by row, with no trips and no protection. Fails if two stops have no fare.

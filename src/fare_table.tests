@@ -27,6 +27,14 @@ test "a fare from a stop to itself is a journey, unless it's 0" {
   expect fares_in(",A,B\nA,100,300\nB,,0\n") == [(0, 0, 100), (0, 1, 300), (1, 0, 300)]
 }
 
+test "the word for free is a fare of 0, which is ignored from a stop to itself" {
+  free = each("free", "Free", "FREE", "Ｆｒｅｅ", "無料")
+  expect fares_in(",A,B\nA,,300\nB,{free},\n") == [(0, 1, 300), (1, 0, 0)]
+  expect fares_in(",A,B\nA,{free},{free}\n") == [(0, 1, 0), (1, 0, 0)]
+}
+
+expect parse_cell(each("¥free", "無料円", "free①", "free ride")) is none
+
 expect parse_fare(each("1200", "¥1,200", "￥１２００", "1,200円")) == 1200
 expect parse_fare("1000000000") == max_fare
 expect parse_fare(each("1000000001", "-100", "99.5", "円", "free")) is none

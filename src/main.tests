@@ -80,6 +80,39 @@ test "the summary points out fares that differ by direction" with scenarios {
   })
 }
 
+test "a ride may be free one way" with scenarios {
+  with_tool(() => {
+    write_file("fares", ",役場,診療所,駅\n役場,,200,300\n診療所,無料,,400\n駅,300,400,\n")
+    write_file("trips", "from,to,trips\n役場,診療所,100\n駅,役場,50\n")
+    stdout = """
+      3 stops in 3 groups with matching fares became 3 zones.
+      Cheaper journeys:   1 of 6
+      Protected journeys: 0 kept
+      Yearly cost:        ¥20,000 (income goes from ¥35,000 to ¥15,000)
+      No other choice of zones keeps the protected fares and loses less.
+      Note: 1 journey costs more than the way back, and the app has one price for both ways.
+
+      """
+    expect run_command("fares --ridership trips --zones 3 --out plan") == CommandResult { stdout }
+  })
+}
+
+test "a 0 is a free ride if its way back is free or a dash" with scenarios {
+  with_tool(() => {
+    write_file("fares", ",A,B,C\nA,Free,0,0\nB,FREE,0,400\nC,-,400,\n")
+    write_file("trips", "from,to,trips\nB,C,10\nA,B,70\n")
+    stdout = """
+      3 stops in 2 groups with matching fares became 2 zones.
+      Cheaper journeys:   0 of 6
+      Protected journeys: 0 kept
+      Yearly cost:        ¥0 (income goes from ¥4,000 to ¥4,000)
+      No other choice of zones keeps the protected fares and loses less.
+
+      """
+    expect run_command("fares --ridership trips --zones 3 --out plan") == CommandResult { stdout }
+  })
+}
+
 test "nothing is written if the protected journeys don't fit" with scenarios {
   with_tool(() => {
     stderr = """

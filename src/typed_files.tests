@@ -53,7 +53,10 @@ fn typed_number(number: Int, edit rng: random.Rng) -> Text {
   one_of(["{number}", number.with_commas(), wide], edit rng)
 }
 
+fn typed_free(edit rng: random.Rng) -> Text { one_of(["free", "FREE", "Free", "無料"], edit rng) }
+
 fn typed_fare(fare: Int, edit rng: random.Rng) -> Text {
+  if fare == 0 and rng.chance(0.5) { return typed_free(edit rng) }
   number = typed_number(fare, edit rng)
   one_of([number, "¥{number}", "{number}円"], edit rng)
 }
@@ -110,7 +113,7 @@ fn fare_grid(village: Village, edit rng: random.Rng) -> Text {
     if fares.all(fare => fare is none) and rng.chance(0.5) { continue }
     var row: List<Text> = [typed_name(from, edit rng)]
     for to, cell in fares {
-      blanks: List<Text> = if from == to { ["", "-", "0"] } else { ["", "", "-", "ー"] }
+      blanks: List<Text> = if from == to { ["", "-", "0", "free"] } else { ["", "", "-", "ー"] }
       row.push(
         if cell is some(fare) { typed_fare(fare, edit rng) } else { one_of(blanks, edit rng) }
       )
