@@ -21,6 +21,10 @@ fn lines_of(path: Str) -> List<Text> {
   text.lines().map(line => copy line)
 }
 
+fn was_anything_written() -> Bool {
+  ["zones", "prices", "changes"].any(name => scenarios.read_file("plan/{name}.csv") is not none)
+}
+
 test "a plan is written as three files and a summary" with scenarios {
   with_tool(() => {
     stdout = """
@@ -206,6 +210,32 @@ test "1,200 trips without quotes aren't read as 1" with scenarios {
   })
 }
 
+test "zeros in the unused half don't make every ride free" with scenarios {
+  with_tool(() => {
+    write_file("fares", ",A,B,C\nA,0,0,0\nB,200,0,0\nC,300,400,0\n")
+    write_file("trips", "from,to,trips\nB,A,100\nC,A,50\n")
+    expect run_command("fares --ridership trips --zones 3 --out plan") == bad_input(
+      `fares, line 2: the fare from "A" to "B" is 0, but the way back is ¥200. `
+        + `Instead, leave the cell blank, or write "free" if the ride really is free`
+    )
+
+    expect not was_anything_written()
+  })
+}
+
+test "one stray 0 in a full table is refused" with scenarios {
+  with_tool(() => {
+    write_file("fares", ",役場,診療所,駅\n役場,,¥200,¥300\n診療所,¥200,,¥400\n駅,¥300,¥0,\n")
+    write_file("trips", "from,to,trips\n役場,駅,50\n")
+    expect run_command("fares --ridership trips --zones 3 --out plan") == bad_input(
+      `fares, line 4: the fare from "駅" to "診療所" is 0, but the way back is ¥400. `
+        + `Instead, leave the cell blank, or write "free" if the ride really is free`
+    )
+
+    expect not was_anything_written()
+  })
+}
+
 test "an earlier plan or an input is never overwritten" with scenarios {
   with_tool(() => {
     write_file("plan/zones.csv", "earlier")
@@ -377,9 +407,7 @@ test "however a village is typed in, the files and the summary are the model's" 
     } else {
       expect ran.exit_code == 1 and ran.stdout == ""
       expect_refusal(ran.stderr, village, limit)
-      expect ["zones", "prices", "changes"].all(
-        name => scenarios.read_file("plan/{name}.csv") is none
-      )
+      expect not was_anything_written()
     }
   })
 }
