@@ -28,6 +28,16 @@ const words_for_free: List<Text> = ["free", "無料"]
 pub fn FareTable.read(bytes: [u8]) -> FareTable {
   claim if succeeds { result.stops.size >= 2 }
 
+  // The app has one price for both ways, so a free way back makes a paid journey free too. That
+  // only happens where the village wrote the word.
+  claim if succeeds {
+    every from: Stop, to: Stop {
+      if result.fare(from, to) is some(1..) and result.fare(to, from) == 0 {
+        result.cell(to, from) is :free
+      }
+    }
+  }
+
   grid = sheet.read(bytes)
   var fares = FareTable {}
   for name in grid.header.cells[1..] { fares.add_stop(name, grid.header) }
