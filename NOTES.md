@@ -13,8 +13,6 @@
   type. But a short row has room for a comma without quotes: a fare of 12,000 is then read as ¥12, and
   1,200 trips as 1 if another column follows. Requiring full rows, as a spreadsheet saves them, would
   catch most of these.
-- **Is a 0 between two stops a free ride?** It's taken to be one. So a table whose unused half is filled
-  with zeros makes every ride free, with only a note in the summary. It could be refused instead.
 
 ## Rules that must always hold
 1. No passenger pays more than before.
@@ -27,6 +25,7 @@
 7. The zones, prices and changes in a folder are from one run, and no file of the village's is
    overwritten.
 8. A refusal names at least one journey. Each is protected and would be cut, for the reason given.
+9. A journey that the table prices above ¥0 is never made free just because its way back holds a 0.
 
 ## Other rules that a user would notice
 - Between plans that lose the same income, the one that cuts the fewest yen from all fares wins, so a
@@ -37,6 +36,7 @@
 - If the groups of matching stops already fit in the app, the spare zones aren't used.
 - Zones are numbered from 1, in the order of their first stops in the fare table.
 - A fare above 0 from a stop to itself is a journey like any other. A 0 or `free` there is ignored.
+- If several zeros are refused, the message is about the first in the file.
 - `free` may be in capitals or in full-width letters, but takes no ¥ or 円.
 - The fare table's first cell is the corner, whatever it says. If a half table has no corner, its first
   stop is lost, which is only noticed if a row of one of the files names that stop.

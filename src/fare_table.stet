@@ -14,12 +14,14 @@ fn Cell.fare(self) -> Yen? {
   }
 }
 
+data FareRow { line: Size, cells: List<Cell> }
+
 pub type FareTable {
   pub readonly stops: List<Text> = [],
   stop_by_key: Map<Text, Stop> = Map(),
 
-  // The cells as they were written, by the stop that the row is for. A row may be short or missing.
-  rows: Map<Stop, List<Cell>> = Map(),
+  // The rows in the file's order, by the stop that each is for. A row may be short or missing.
+  rows: Map<Stop, FareRow> = Map(),
 }
 
 const marks_for_no_fare: List<Text> = ["", "-", "‐", "–", "—", "―", "−", "ー"]
@@ -46,6 +48,7 @@ pub fn FareTable.read(bytes: [u8]) -> FareTable {
   }
 
   for row in grid.rows { fares.add_row(row) }
+  fares.check_zeros()
   fares
 }
 
@@ -83,7 +86,26 @@ fn FareTable.add_row(edit self, row: Row) {
     cells.push(if from == to and cell.fare() == 0 { :blank } else { cell })
   }
 
-  @rows[from] = cells
+  @rows[from] = FareRow { line: row.line, cells }
+}
+
+// Spreadsheets fill unused cells with 0. Fails at the first 0 whose way back has to be paid for.
+fn FareTable.check_zeros(self) {
+  claim fails
+    == any from: Stop, to: Stop { @cell(from, to) is :yen(0) and @cell(to, from) is :yen(1..) }
+
+  for from, row in @rows {
+    for to, cell in row.cells {
+      if cell is :yen(0) and @cell(to, from) is :yen(back) and back > 0 {
+        fail Problem {
+          line: row.line,
+          message: "the fare from \"{@stops[from]}\" to \"{@stops[to]}\" is 0, "
+            + "but the way back is ¥{back.with_commas()}. "
+            + "Instead, leave the cell blank, or write \"free\" if the ride really is free",
+        }
+      }
+    }
+  }
 }
 
 fn parse_cell(text: Str) -> Cell? {
@@ -105,7 +127,7 @@ pub fn FareTable.stop_in(self, row: Row, column: Size) -> Stop {
 
 fn FareTable.cell(self, from: Stop, to: Stop) -> Cell {
   row = @rows.get(from) else return :blank
-  row.get(to) else :blank
+  row.cells.get(to) else :blank
 }
 
 // A blank cell has the fare of the way back, so that half of the table is enough.

@@ -10,6 +10,11 @@ fn problem_in(text: Str) -> Text {
   "no problem"
 }
 
+fn stray_zero(line: Int, from: Str, to: Str, back: Int) -> Text {
+  "{line}: the fare from \"{from}\" to \"{to}\" is 0, but the way back is ¥{back}. "
+    + `Instead, leave the cell blank, or write "free" if the ride really is free`
+}
+
 test "either half of the table is enough, and the rows may come in any order" {
   text = each(
     ",A,B,C\nA,,1,2\nB,1,,3\nC,2,3,\n",
@@ -20,7 +25,18 @@ test "either half of the table is enough, and the rows may come in any order" {
 }
 
 test "a fare may differ by direction, or be free" {
-  expect fares_in(",A,B\nA,,300\nB,0,\n") == [(0, 1, 300), (1, 0, 0)]
+  expect fares_in(",A,B\nA,,300\nB,free,\n") == [(0, 1, 300), (1, 0, 0)]
+}
+
+test "a 0 is a free ride unless the way back has to be paid for" {
+  zero = each("0", "00", "¥0", "０円")
+  expect fares_in(",A,B\nA,,{zero}\nB,{each("0", "free", "", "-")}\n") == [(0, 1, 0), (1, 0, 0)]
+  expect problem_in(",A,B\nA,,{zero}\nB,1\n") == stray_zero(2, "A", "B", 1)
+}
+
+test "the message is about the first stray 0 in the file" {
+  expect problem_in(",A,B,C\nC,0,0\nA,,0,300\nB,200,,400\n") == stray_zero(2, "C", "A", 300)
+  expect problem_in(",A,B,C\nA,0,free,0\n\nB,200,0,0\nC,0,400\n") == stray_zero(4, "B", "C", 400)
 }
 
 test "a fare from a stop to itself is a journey, unless it's 0" {

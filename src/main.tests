@@ -77,9 +77,9 @@ test "matching stops aren't parted for nothing" with scenarios {
 
 test "the summary points out fares that differ by direction" with scenarios {
   with_tool(() => {
-    write_file("padded", ",Hall,Farm\nHall,0,0\nFarm,300,0\n")
+    write_file("downhill", ",Hall,Farm\nHall,0,free\nFarm,300,0\n")
     write_file("none", "from,to,trips\n")
-    expect run_command("padded --ridership none --zones 2 --out plan").stdout.lines().last()
+    expect run_command("downhill --ridership none --zones 2 --out plan").stdout.lines().last()
       == "Note: 1 journey costs more than the way back, and the app has one price for both ways."
   })
 }

@@ -114,9 +114,11 @@ fn fare_grid(village: Village, edit rng: random.Rng) -> Text {
     var row: List<Text> = [typed_name(from, edit rng)]
     for to, cell in fares {
       blanks: List<Text> = if from == to { ["", "-", "0", "free"] } else { ["", "", "-", "ー"] }
-      row.push(
-        if cell is some(fare) { typed_fare(fare, edit rng) } else { one_of(blanks, edit rng) }
-      )
+      row.push(match cell {
+        some(0) if cells[to][from] is some(1..) => typed_free(edit rng)
+        some(fare) => typed_fare(fare, edit rng)
+        none => one_of(blanks, edit rng)
+      })
     }
 
     rows.push(row)
