@@ -236,6 +236,19 @@ test "one stray 0 in a full table is refused" with scenarios {
   })
 }
 
+test "a half table with no corner doesn't lose its first stop" with scenarios {
+  with_tool(() => {
+    write_file("fares", "A,B,C\nB,200\nC,300,400\n")
+    write_file("trips", "from,to,trips\nC,B,50\n")
+    expect run_command("fares --ridership trips --zones 3 --out plan") == bad_input(
+      `fares, line 1: the first cell, "A", could be a stop or a label. `
+        + "Either put a blank corner cell before it if it's a stop, or empty it if it's a label"
+    )
+
+    expect not was_anything_written()
+  })
+}
+
 test "an earlier plan or an input is never overwritten" with scenarios {
   with_tool(() => {
     write_file("plan/zones.csv", "earlier")
