@@ -1,5 +1,5 @@
 import ./samples { FewStops, characters_where }
-import ./typed_files { typable_village, type_in }
+import ./typed_files { Half, half_table, typable_village, type_in }
 
 fn fares_in(text: Str) -> List<(Int, Int, Int)> {
   FareTable.read(text).journeys().map(journey => (journey.from, journey.to, journey.fare))
@@ -78,6 +78,16 @@ test "a table is refused if a fare loses its quotes, whatever its shape" (
       }
     }
   }
+}
+
+test "a half table with no free rides is read with its corner, and refused without it" (
+  size: FewStops,
+  half: Half,
+  seed: Int,
+) {
+  text = half_table(size, half, seed)
+  expect fares_in(",{text}").size == size * (size - 1)
+  expect FareTable.read(text) fails Problem { line: some(_), .. }
 }
 
 test "a low fare isn't taken for the start of the next one" {

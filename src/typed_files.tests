@@ -128,6 +128,34 @@ fn fare_grid(village: Village, edit rng: random.Rng) -> Text {
   csv_text(corner + village.stops, rows, edit rng)
 }
 
+pub type Half = lower | upper
+
+// Half of a table with no free rides, whose first cell is its first stop. Its unused cells are left
+// out, or are blanks or dashes, or zeros on the diagonal.
+pub fn half_table(size: Int, half: Half, seed: Int) -> Text {
+  var rng = random.new(seed), rows = List<Text>()
+  for from in 0..size {
+    used = if half is :lower { (0, from) } else { (from + 1, size) }
+    if used.0 == used.1 and rng.chance(0.9) { continue }
+    var row: List<Text> = [typed_name(from, edit rng)]
+    for to in 0..if rng.chance(0.8) { used.1 } else { rng.between(used.1, size) } {
+      fillers: List<Text> = if from == to { ["", "-", "0"] } else { ["", "-"] }
+      row.push(
+        if used.0 <= to < used.1 {
+          typed_fare(100 * rng.between(1, 15), edit rng)
+        } else {
+          one_of(fillers, edit rng)
+        }
+      )
+    }
+
+    rows.push(csv_line(row))
+  }
+
+  rng.shuffle(edit rows)
+  csv_line(spellings[..size].map(spelling => spelling.0)) + "\n" + rows.join("\n")
+}
+
 // A list of journeys, whose columns come in any order.
 fn list_text(header: [Text], rows: [List<Text>], edit rng: random.Rng) -> Text {
   var order = List.filled_by(header.size, column => column)
