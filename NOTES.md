@@ -1,6 +1,10 @@
 # Notes
 
 ## Open questions about the spec
+- **Should a label be refused in any table with a fare from a stop to itself?** Without that, rule 10
+  can't hold for a half table that has such a fare (above 0, or `free`). With no corner, `A,B,C` /
+  `B,200,300` / `C,300,400` is also a full table of two stops with the label A, which is to be accepted.
+  So it's read that way, and A is lost unless a row of one of the files names it.
 - **Does the app charge the same both ways?** "A price between each pair" is taken to mean so. Where
   the old table differs by direction, the dearer way is cut to the cheaper one or below.
 - **May stops with matching fares end up in different zones?** They're parted only if that beats the
@@ -26,6 +30,8 @@
    overwritten.
 8. A refusal names at least one journey. Each is protected and would be cut, for the reason given.
 9. A journey that the table prices above ¥0 is never made free just because its way back holds a 0.
+10. A half table with no free rides is always refused if its corner cell is left out. The open question
+    has the one exception.
 
 ## Other rules that a user would notice
 - Between plans that lose the same income, the one that cuts the fewest yen from all fares wins, so a
@@ -38,8 +44,8 @@
 - A fare above 0 from a stop to itself is a journey like any other. A 0 or `free` there is ignored.
 - If several zeros are refused, the message is about the first in the file.
 - `free` may be in capitals or in full-width letters, but takes no ¥ or 円.
-- The fare table's first cell is the corner, whatever it says. If a half table has no corner, its first
-  stop is lost, which is only noticed if a row of one of the files names that stop.
+- A mistake in a row, such as an unknown stop or a fare that can't be read, is reported before a
+  missing corner or a refused 0.
 - A number with a footnote's mark, such as 300① or 300², is refused.
 - A comma in a number needs quotes, as a spreadsheet gives it. A row with more cells than the first is
   refused, even if the extra ones are blank. So is a fare of ¥1 to ¥9 that could be the start of the

@@ -43,11 +43,17 @@ pub fn FareTable.read(bytes: [u8]) -> FareTable {
   grid = sheet.read(bytes)
   var fares = FareTable {}
   for name in grid.header.cells[1..] { fares.add_stop(name, grid.header) }
-  if fares.stops.size < 2 {
-    fail grid.header.problem("expected a corner cell and then two or more stops, between commas")
+
+  // Too few stops is the cause of any mistake in the rows, but may be due to a missing corner.
+  too_few = grid.header.problem("expected a corner cell and then two or more stops, between commas")
+  for row in grid.rows {
+    fares.add_row(row) catch problem {
+      fail if fares.stops.size < 2 { too_few } else { problem }
+    }
   }
 
-  for row in grid.rows { fares.add_row(row) }
+  fares.check_corner(grid.header)
+  if fares.stops.size < 2 { fail too_few }
   fares.check_zeros()
   fares
 }
@@ -87,6 +93,22 @@ fn FareTable.add_row(edit self, row: Row) {
   }
 
   @rows[from] = FareRow { line: row.line, cells }
+}
+
+// Without its corner, the lower half of a table reads as one that has a label and a stop fewer, and
+// whose rows end in fares from a stop to itself. The file can't settle which was meant.
+fn FareTable.check_corner(self, header: Row) {
+  first = header.cell(0)
+  has_later_fare = @rows.any(
+    (from, row) => row.cells.find_last_where(cell => cell is not :blank) is some(to) and to > from
+  )
+  has_fare_to_itself = @rows.any((stop, _) => @cell(stop, stop) is :yen(1..))
+  if not first.is_empty() and not has_later_fare and has_fare_to_itself {
+    fail header.problem(
+      "the first cell, \"{first}\", could be a stop or a label. "
+        + "Either put a blank corner cell before it if it's a stop, or empty it if it's a label"
+    )
+  }
 }
 
 // Spreadsheets fill unused cells with 0. Fails at the first 0 whose way back has to be paid for.

@@ -90,13 +90,35 @@ test "a half table with no free rides is read with its corner, and refused witho
   expect FareTable.read(text) fails Problem { line: some(_), .. }
 }
 
+test "a lower half with a fare from a stop to itself can't have a label" {
+  text = each(
+    "A,B\nB,200\n",
+    "A,B,C\nC,300,400\nB,200,-\n",
+    "A,B,C\nB,free\nC,0,400\n",
+    "A,B,C,D\nB,1\nC,300\nD,400,500,0\n",
+  )
+  expect problem_in("\n{text}")
+    == `2: the first cell, "A", could be a stop or a label. `
+      + "Either put a blank corner cell before it if it's a stop, or empty it if it's a label"
+}
+
+test "any other table may have a label" {
+  rows = each(
+    "A,100,300\n",
+    "A,100,0\n",
+    "A,100,free\nB,300,100\n",
+    "A,{each("", "-", "0", "free")}\nB,300\n",
+  )
+  expect fares_in("stop,A,B\n{rows}") == fares_in(",A,B\n{rows}")
+}
+
 test "a low fare isn't taken for the start of the next one" {
   (cell, fare) = each(("0", 0), ("1円", 1), ("10", 10))
   expect fares_in(",A,B,C\nA,,{cell},200\nB,,,300\n")[..2] == [(0, 1, fare), (0, 2, 200)]
 }
 
 test "each mistake in a table is named, with its line" {
-  expect problem_in(",A\nA,\n")
+  expect problem_in(each(",A\nA,\n", ",A\nA,100\n", "stop,A\nA,0\n", ";A;B\nB;200\n"))
     == "1: expected a corner cell and then two or more stops, between commas"
   expect problem_in(",A,,B\n") == "1: column 3 has no stop name"
   expect problem_in(",A,Ａ\n") == `1: "Ａ" has two columns`

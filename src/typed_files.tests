@@ -124,7 +124,12 @@ fn fare_grid(village: Village, edit rng: random.Rng) -> Text {
     rows.push(row)
   }
 
-  corner: List<Text> = [one_of(["", "stop"], edit rng)]
+  // A lower half with a fare from a stop to itself is refused if it has a label.
+  may_have_label = village.journeys.all(journey => journey.from != journey.to)
+    or village.journeys.any(
+      journey => journey.from < journey.to and cells[journey.from][journey.to] is not none
+    )
+  corner: List<Text> = [if may_have_label { one_of(["", "stop"], edit rng) } else { "" }]
   csv_text(corner + village.stops, rows, edit rng)
 }
 
