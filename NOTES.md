@@ -5,18 +5,6 @@
   can't hold for a half table that has such a fare (above 0, or `free`). With no corner, `A,B,C` /
   `B,200,300` / `C,300,400` is also a full table of two stops with the label A, which is to be accepted.
   So it's read that way, and A is lost unless a row of one of the files names it.
-- **Does the app charge the same both ways?** "A price between each pair" is taken to mean so. Where
-  the old table differs by direction, the dearer way is cut to the cheaper one or below.
-- **May stops with matching fares end up in different zones?** They're parted only if that beats the
-  best plan found with every group whole: it keeps a protected fare, loses less income, or loses the same
-  and cuts fewer yen from fares. Never parting them would be closer to the spec's words, but would cost
-  some villages more, and refuse some that fit now.
-- **What is written when the protected journeys don't fit?** Nothing, so that a plan that breaks a
-  promise can't be loaded into the app by mistake.
-- **Must every row be as long as the first?** Short rows are accepted, so that half a table is easy to
-  type. But a short row has room for a comma without quotes: a fare of 12,000 is then read as ¥12, and
-  1,200 trips as 1 if another column follows. Requiring full rows, as a spreadsheet saves them, would
-  catch most of these.
 
 ## Rules that must always hold
 1. No passenger pays more than before.
@@ -32,8 +20,13 @@
 9. A journey that the table prices above ¥0 is never made free just because its way back holds a 0.
 10. A half table with no free rides is always refused if its corner cell is left out. The open question
     has the one exception.
+11. Nothing is written on a refusal, so a plan that breaks a promise can't be loaded into the app.
 
 ## Other rules that a user would notice
+- The app has one price for both ways. Where the old table differs by direction, the dearer way is cut
+  to the cheaper one or below.
+- Stops with matching fares are parted only if that beats the best plan found with every group whole: it
+  keeps a protected fare, loses less income, or loses the same and cuts fewer yen from fares.
 - Between plans that lose the same income, the one that cuts the fewest yen from all fares wins, so a
   journey with no riders isn't made cheaper for nothing.
 - The yearly cost assumes that a lower fare brings no extra riders.
@@ -47,6 +40,7 @@
 - A mistake in a row, such as an unknown stop or a fare that can't be read, is reported before a
   missing corner or a refused 0.
 - A number with a footnote's mark, such as 300① or 300², is refused.
+- A row may be shorter than the first, so that half a table is easy to type.
 - A comma in a number needs quotes, as a spreadsheet gives it. A row with more cells than the first is
   refused, even if the extra ones are blank. So is a fare of ¥1 to ¥9 that could be the start of the
   next cell's, as in 1,200, unless it's written as 1円.
