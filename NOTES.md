@@ -1,10 +1,7 @@
 # Notes
 
 ## Open questions about the spec
-- **Should a label be refused in any table with a fare from a stop to itself?** Without that, rule 10
-  can't hold for a half table that has such a fare (above 0, or `free`). With no corner, `A,B,C` /
-  `B,200,300` / `C,300,400` is also a full table of two stops with the label A, which is to be accepted.
-  So it's read that way, and A is lost unless a row of one of the files names it.
+None.
 
 ## Rules that must always hold
 1. No passenger pays more than before.
@@ -18,22 +15,38 @@
    overwritten.
 8. A refusal names at least one journey. Each is protected and would be cut, for the reason given.
 9. A journey that the table prices above ¥0 is never made free just because its way back holds a 0.
-10. A half table with no free rides is always refused if its corner cell is left out. The open question
-    has the one exception.
+10. A half table with no free rides is always refused if its corner cell is left out, unless it has
+    `free` or a fare above 0 from a stop to itself. Such a table can be the same file as a full one with
+    a label, as `A,B,C` / `B,200,300` / `C,300,400` is, and is then read that way.
 11. Nothing is written on a refusal, so a plan that breaks a promise can't be loaded into the app.
+12. In every plan written, each hamlet is whole, and each stop given a named zone is in that zone.
+    Different names are different zones.
+13. Any plan's own zones.csv, given back unedited as `--placed` with the same other inputs, gives the
+    same three files.
+14. Protected fares never give way to the placed stops, nor the placed stops to them.
 
 ## Other rules that a user would notice
 - The app has one price for both ways. Where the old table differs by direction, the dearer way is cut
   to the cheaper one or below.
 - Stops with matching fares are parted only if that beats the best plan found with every group whole: it
   keeps a protected fare, loses less income, or loses the same and cuts fewer yen from fares.
+  Where the placed stops rule out some plans, matching stops are parted only if the file needs it, or if
+  no plan as good was found that joins them and parts no others.
 - Between plans that lose the same income, the one that cuts the fewest yen from all fares wins, so a
   journey with no riders isn't made cheaper for nothing.
 - The yearly cost assumes that a lower fare brings no extra riders.
 - Protecting a journey also keeps the way back's fare, if the two were equal. A protected journey that
   costs more than the way back can never fit.
-- If the groups of matching stops already fit in the app, the spare zones aren't used.
-- Zones are numbered from 1, in the order of their first stops in the fare table.
+- If the groups of matching stops already fit in the app, the spare zones aren't used. That goes for
+  hamlets and named zones too, which match if sharing a zone would cut no further fare.
+- A named zone is called by its name, as first spelled in `--placed`. The others are numbered from 1, in
+  the order of their first stops in the fare table, skipping any number that matches a name, as １ does.
+- A refusal blames a cheaper way back first, then the placed stops, and only then the number of zones.
+- With `--placed`, a plan is certain if the file and `--zones` leave only one choice, however large the
+  village is.
+- The summary counts groups by fares alone, and as placed only the stops whose own row has a zone or a
+  hamlet.
+- In `--placed`, a row with no stop is refused if it has a zone or a hamlet, and is otherwise ignored.
 - A fare above 0 from a stop to itself is a journey like any other. A 0 or `free` there is ignored.
 - If several zeros are refused, the message is about the first in the file.
 - `free` may be in capitals or in full-width letters, but takes no ¥ or 円.
@@ -47,6 +60,8 @@
 - Names match whatever their case, the spaces around them or the width of their characters. They're
   written as the top of the fare table spells them, with a ' before one that a spreadsheet would run
   as a formula.
+- `--placed` takes that ' off again, so `'=A` and `=A` are one zone, hamlet or stop. If a village has
+  both as stops, the one called `'=A` has to be written `''=A`, as zones.csv has it.
 - `--out` is refused if it's `.` or a link, or if the folder above it doesn't exist. An empty folder is
   replaced by a new one of the same name.
 - A fare may be at most ¥1,000,000,000, and a year's trips may add up to at most 1,000,000,000, so that
