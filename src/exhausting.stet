@@ -14,12 +14,12 @@ type Search { best: Layout, steps_left: Int, stop_order: List<Size> }
 type Choice { links: Links, zones: List<Zone> }
 
 pub fn search(stops: Grid, take best: Layout, max_steps: Int) -> Outcome {
-  proved require best.zone_of.size == stops.size, best.is_finished()
+  proved require best.is_for(stops, best.zone_count()), best.is_finished()
   claim result.best.is_for(stops, old best.zone_count()), result.best.is_finished()
 
-  empty = Layout.new(stops, List.filled_by(stops.size, _ => none), best.zone_count())
+  start = Layout.of_pins(stops, best.zone_count())
   var state = Search { best, steps_left: max_steps, stop_order: heaviest_first(stops) }
-  is_complete = state.explore(stops, empty, 0)
+  is_complete = state.explore(stops, start, stops.pinned)
   Outcome { best: state.best, is_complete }
 }
 
@@ -47,7 +47,7 @@ fn Search.bound(self) -> Loss { min(@best.loss, Loss { protected: 1 }) }
 // Tries each way to finish `layout`, whose stops fill the first `used` zones. Returns false if it
 // ran out of steps.
 fn Search.explore(edit self, stops: Grid, layout: Layout, used: Size) -> Bool {
-  proved require @is_for(stops, layout.zone_count()), layout.zone_of.size == stops.size
+  proved require @is_for(stops, layout.zone_count()), layout.is_for(stops, layout.zone_count())
   claim @is_for(stops, layout.zone_count())
 
   if layout.loss >= @bound() { return true }
@@ -71,7 +71,9 @@ fn Search.tightest_choice(edit self, stops: Grid, layout: Layout, used: Size) ->
   proved require @is_for(stops, layout.zone_count()), layout.zone_of.size == stops.size
   claim @is_for(stops, layout.zone_count())
   claim if result is some(choice) {
-    layout.can_place(choice.links) and every zone in choice.zones { zone < layout.zone_count() }
+    layout.can_place(choice.links)
+      and layout.zone_of[choice.links.stop] is none
+      and every zone in choice.zones { zone < layout.zone_count() }
   } else {
     layout.is_finished()
   }

@@ -1,4 +1,6 @@
-import ./samples { FewStops, each_stop_alone, model_least_loss, model_loss, random_village }
+import ./samples {
+  FewStops, are_apart, each_stop_alone, model_least_loss, model_loss, random_village,
+}
 
 type FewZones = Int where 1 <= it <= 4
 
@@ -41,4 +43,24 @@ test "wherever its steps run out, it's only sure of the best layout" (
 ) {
   set_time_limit(120s)
   _ = search_from_the_worst(size, limit, seed, max_steps)
+}
+
+test "it finds the best layout that keeps the pinned stops apart" (
+  size: FewStops,
+  limit: FewZones,
+  pins: FewZones,
+  seed: Int,
+) {
+  set_time_limit(120s)
+  var village = random_village(size, seed)
+  for edit journey in village.journeys { journey.is_protected = false }
+  pinned = min(pins, min(limit, size))
+  each_alone = each_stop_alone(village).map(stop => some(stop))
+  stops = Grid.of_stops(village).between_sets(each_alone, size, pinned)
+  start = Layout.new(stops, List.filled_by(size, stop => some(Zone(stop % pinned))), limit)
+  outcome = search(stops, start, 1_000_000)
+  zone_of = outcome.best.finished_zones()
+  allowed = samples.all_zonings(size, limit).filter(other => are_apart(other, pinned))
+  expect outcome.is_complete and are_apart(zone_of, pinned)
+  expect allowed.map(other => model_loss(village, other)).min() == model_loss(village, zone_of)
 }

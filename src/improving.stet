@@ -14,7 +14,7 @@ const stale_rounds = 300  // After this many without a gain, it starts afresh.
 
 // Returns a layout that loses no more than `start`, after at most about `max_steps` steps.
 pub fn improve(stops: Grid, start: Layout, max_steps: Int) -> Layout {
-  proved require start.zone_of.size == stops.size > 0, start.is_finished()
+  proved require start.is_for(stops, start.zone_count()), stops.size > 0, start.is_finished()
   claim result.is_for(stops, start.zone_count()), result.is_finished()
 
   var rng = random.new(0), best = copy start, current = copy start, stale = 0
@@ -51,12 +51,14 @@ fn stops_to_move(layout: Layout, edit rng: random.Rng) -> List<Stop> {
   chosen
 }
 
+// Places the moving stops afresh, apart from any that are pinned.
 fn refilled(stops: Grid, from: Layout, take moving: List<Stop>, edit rng: random.Rng) -> Layout {
   proved require from.zone_count() > 0
   proved require moving.all_distinct(stop => stop), every stop in moving { stop < stops.size }
-  proved require from.zone_of.size == stops.size, from.is_finished()
+  proved require from.is_for(stops, from.zone_count()), from.is_finished()
   claim result.is_for(stops, from.zone_count()), result.is_finished()
 
+  moving.retain(stop => stop >= stops.pinned)
   var zone_of = copy from.zone_of
   for stop in moving { zone_of[stop] = none }
   var layout = Layout.new(stops, zone_of, from.zone_count())

@@ -16,3 +16,11 @@ test "it finds the zones that a table was made from, with no help from merging" 
   stops = Grid.of_stops(village_of(30, (a, b) => 200 + 100 * (a % 5 - b % 5).abs()))
   expect improve(stops, all_in_one_zone(stops, 5), 1_000_000).loss == no_loss
 }
+
+test "pinned stops stay in their zones, though they'd lose less together" {
+  each_alone = List.filled_by(8, stop => some(Size(stop)))
+  village = village_of(8, (a, b) => 200 + 100 * (a / 4 - b / 4).abs())
+  stops = Grid.of_stops(village).between_sets(each_alone, 8, pinned: 2)
+  start = Layout.new(stops, List.filled_by(8, stop => some(Zone(stop % 2))), 2)
+  expect improve(stops, start, 100_000).finished_zones()[..2] == [0, 1]
+}

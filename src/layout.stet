@@ -26,9 +26,22 @@ pub fn Layout.new(stops: Grid, take zone_of: List<Zone?>, zone_count: Size) -> L
 
 pub fn Layout.zone_count(self) -> Size { @zones.size }
 
-// Whether it has a place for each of these stops, and this many zones.
+// A layout with only the pinned stops in it.
+pub fn Layout.of_pins(stops: Grid, zone_count: Size) -> Layout {
+  proved require stops.pinned <= zone_count
+  claim result.is_for(stops, zone_count)
+
+  zone_of =
+    List.filled_by(stops.size, stop => if stop < stops.pinned { some(Zone(stop)) } else { none })
+  Layout.new(stops, zone_of, zone_count)
+}
+
+// Whether it has a place for each of these stops, the pinned ones in theirs, and this many zones.
 pub spec fn Layout.is_for(self, stops: Grid, zone_count: Int) -> Bool {
-  @zone_of.size == stops.size and @zones.size == zone_count
+  @zone_of.size == stops.size
+    and @zones.size == zone_count
+    and stops.pinned <= zone_count
+    and every stop in 0..stops.pinned { @zone_of[stop] == stop }
 }
 
 pub spec fn Layout.is_finished(self) -> Bool {

@@ -67,10 +67,14 @@ fn Bundle.add_direction(edit self, journey: Journey) {
 }
 
 // A bundle for each pair of places, the same both ways. The places are stops, or sets of stops.
-pub type Grid { pub readonly size: Size, bundles: List<Bundle> }
+// The first `pinned` places have to stay apart, so each is kept in the zone with its own number.
+pub type Grid { pub readonly size: Size, pub readonly pinned: Size, bundles: List<Bundle> }
+  claim @pinned <= @size
 
-pub fn Grid.empty(size: Size) -> Grid {
-  Grid { size, bundles: List.filled(size * size, no_journeys) }
+pub fn Grid.empty(size: Size, pinned: Size = 0) -> Grid {
+  proved require pinned <= size
+
+  Grid { size, pinned, bundles: List.filled(size * size, no_journeys) }
 }
 
 pub fn Grid.of_stops(village: Village) -> Grid {
@@ -106,13 +110,14 @@ pub fn Grid.add(edit self, a: Size, b: Size, bundle: Bundle) {
 }
 
 // The grid between `count` sets of stops. A stop whose set is none is left out.
-pub fn Grid.between_sets(self, set_of: [Size?], count: Size) -> Grid {
+pub fn Grid.between_sets(self, set_of: [Size?], count: Size, pinned: Size = 0) -> Grid {
   proved require set_of.size == @size,
+    pinned <= count,
     every place in set_of {
       if place is some(set) { set < count }
     }
 
-  var grid = Grid.empty(count)
+  var grid = Grid.empty(count, pinned)
   for a in 0..@size {
     first = set_of[a] else continue
     var row = List.filled(count, no_journeys)

@@ -1,14 +1,17 @@
 // Makes the first choice of zones: groups the stops whose fares match, and then merges groups.
 import ./loss { Grid, Loss, no_journeys, no_loss }
-import ./plan { Zone, ZoneLimit, is_zoning }
+import ./plan { Zone, ZoneLimit, is_zoning, keeps_pins }
 
 // Returns each stop's group. Stops match if they can share a zone without changing any fare.
+// Each pinned stop starts a group, even if it matches another.
 pub fn matching_groups(stops: Grid) -> List<Zone> {
-  claim is_zoning(result, stops.size, stops.size)
+  claim is_zoning(result, stops.size, stops.size), keeps_pins(result, stops.pinned)
 
   var founders = List<Size>(), group_of = List<Zone>()
   for stop in 0..stops.size {
-    group = founders.find_where(founder => fares_match(stops, founder, stop)) else founders.size
+    group = founders.find_where(
+      founder => stop >= stops.pinned and fares_match(stops, founder, stop)
+    ) else founders.size
     if group == founders.size { founders.push(stop) }
     group_of.push(group)
   }
@@ -44,7 +47,8 @@ fn loss_inside(grid: Grid, a: Size, b: Size) -> Loss {
 // Merges the two groups that lose the least, again and again, until no more than `limit` are left.
 // Returns each group's zone.
 pub fn merge_groups(groups: Grid, limit: ZoneLimit) -> List<Zone> {
-  claim is_zoning(result, groups.size, limit)
+  proved require groups.pinned <= limit
+  claim is_zoning(result, groups.size, limit), keeps_pins(result, groups.pinned)
 
   group_count = groups.size
   var grid = copy groups
@@ -79,12 +83,12 @@ pub fn merge_groups(groups: Grid, limit: ZoneLimit) -> List<Zone> {
 type Merge { a: Size, b: Size, loss_outside: Loss }
 
 fn possible_merges(grid: Grid) -> List<Merge> {
-  claim every merge in result { merge.a < merge.b < grid.size }
+  claim every merge in result { merge.a < merge.b < grid.size and merge.b >= grid.pinned }
 
   all = List.filled_by(grid.size, group => Size(group))
   var merges = List<Merge>()
   for a in all {
-    for b in all[a + 1..] {
+    for b in all[max(a + 1, grid.pinned)..] {
       merges.push(Merge { a, b, loss_outside: loss_outside(grid, a, b, all) })
     }
   }

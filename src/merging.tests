@@ -53,3 +53,11 @@ test "each merge is the one that loses least" (size: SomeStops, limit: FewZones,
   zone_of_group = merge_groups(groups, limit)
   expect group_of.map(group => zone_of_group[group]) == model_merge(village, group_of, limit)
 }
+
+test "pinned stops are neither grouped nor merged, though their fares match" {
+  each_alone = List.filled_by(4, stop => some(Size(stop)))
+  village = village_of(4, (_, b) => if b == 3 { 500 } else { 200 })
+  stops = Grid.of_stops(village).between_sets(each_alone, 4, pinned: 2)
+  expect matching_groups(stops) == [0, 1, 0, 2]
+  expect merge_groups(stops, 2)[..2] == [0, 1]
+}

@@ -141,6 +141,11 @@ pub spec fn is_zoning(zone_of: [Zone], stop_count: Int, limit: Int) -> Bool {
   zone_of.size == stop_count and every zone in zone_of { zone < limit }
 }
 
+// Whether each of the first `pinned` places is in the zone with its own number.
+pub spec fn keeps_pins(zone_of: [Zone], pinned: Int) -> Bool {
+  pinned <= zone_of.size and every place in 0..pinned { zone_of[place] == place }
+}
+
 pub spec fn Plan.keeps_promises(self, village: Village, limit: ZoneLimit) -> Bool {
   is_zoning(@zone_of, village.stops.size, limit)
     and @has_highest_prices(village.journeys)

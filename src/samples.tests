@@ -105,6 +105,9 @@ pub fn model_least_loss(village: Village, limit: Int) -> (Int, Int, Int)? {
   losses.filter(loss => loss.0 == 0).min()
 }
 
+// Whether the first `count` stops are all in different zones.
+pub fn are_apart(zone_of: [Size], count: Int) -> Bool { Set.of(zone_of[..count]).size == count }
+
 // The characters, out of all Unicode's, that pass a test.
 pub fn characters_where(passes: fn(Char) -> Bool) -> Text {
   var found = ""

@@ -4,7 +4,7 @@ import ./improving
 import ./layout { Layout }
 import ./loss { Grid }
 import ./merging
-import ./plan { Change, Plan, Zone, ZoneLimit, are_in_the_way, count_zones, is_zoning }
+import ./plan { Change, Plan, Zone, ZoneLimit, are_in_the_way, count_zones, is_zoning, keeps_pins }
 import ./village { Village }
 
 // How much work a search may do. This takes a few seconds.
@@ -127,9 +127,11 @@ fn count_uneven(village: Village) -> Size {
 // the one it was given, so matching stops are only parted for a gain.
 fn choose_zones(stops: Grid, group_of: [Zone], count: ZoneLimit, max_steps: Int) -> Outcome {
   proved require stops.size > 0, is_zoning(group_of, stops.size, stops.size)
+  proved require stops.pinned <= count, keeps_pins(group_of, stops.pinned)
   claim result.best.is_for(stops, count), result.best.is_finished()
 
-  groups = stops.between_sets(group_of.map(group => some(group)), count_zones(group_of))
+  groups =
+    stops.between_sets(group_of.map(group => some(group)), count_zones(group_of), stops.pinned)
   unparted = refine(groups, merging.merge_groups(groups, count), count, max_steps)
   if groups.size == stops.size { return unparted }
   zone_of_group = unparted.best.finished_zones()
@@ -138,7 +140,9 @@ fn choose_zones(stops: Grid, group_of: [Zone], count: ZoneLimit, max_steps: Int)
 
 // Looks for better zones than `zone_of`, for places that are either stops or groups of them.
 fn refine(places: Grid, zone_of: [Zone], count: ZoneLimit, max_steps: Int) -> Outcome {
-  proved require places.size > 0, is_zoning(zone_of, places.size, count)
+  proved require places.size > 0,
+    is_zoning(zone_of, places.size, count),
+    keeps_pins(zone_of, places.pinned)
   claim result.best.is_for(places, count), result.best.is_finished()
 
   start = Layout.new(places, zone_of.map(zone => some(zone)), count)
