@@ -131,6 +131,13 @@ pub fn Grid.between_sets(self, set_of: [Size?], count: Size, pinned: Size = 0) -
   grid
 }
 
+// Stops counting what's been lost so far, for places that no plan can split.
+pub fn Grid.write_off_loss(edit self) {
+  for edit bundle in @bundles {
+    bundle.loss_if_free = bundle.loss_per_yen.times(bundle.price)
+  }
+}
+
 pub fn Grid.loss(self) -> Loss {
   var total = no_loss
   for a in 0..@size {

@@ -103,6 +103,8 @@ pub fn refusal_message(village: Village, refusal: Refusal, limit: ZoneLimit) -> 
   zones = limit.with_noun("zone", "zones")
   reason = match refusal.obstacle {
     :cheaper_way_back => "The app has one price for both ways, and the way back is cheaper:"
+    :placed_stops =>
+      "The placed stops are the cause. However many zones there were, they would cut:"
     :too_few_zones => "It can't be done without more zones. The nearest plan found would cut:"
     :none_found =>
       "The search found no way, though there may be one. The nearest plan found would cut:"

@@ -1,5 +1,6 @@
 // Villages for the tests, and a slow, plain model that calls none of the program's code.
 import random
+import ./placing { Place, Placing }
 import ./village { Journey, Village }
 
 pub type FewStops = Int where 2 <= it <= 7
@@ -59,6 +60,44 @@ pub fn village_of_hamlets(size: Int, hamlets: Int, protected: Int, seed: Int) ->
   village
 }
 
+// Puts some stops in hamlets and some in at most `limit` named zones, with no hamlet in two. Some
+// names are numbers or formulas, and the hamlets have the zones' names.
+pub fn with_placed_stops(village: Village, limit: Int, seed: Int) -> Village {
+  names: List<Text> = ["North", "2", "=Hill, east", "１"]
+  var rng = random.new(seed +% 1), places = List<Place>()
+  (zone_chance, hamlet_chance) = (0.2 * F64(rng.below(5)), 0.25 * F64(rng.below(4)))
+  for _ in village.stops {
+    var place = Place {}
+    if rng.chance(hamlet_chance) { place.hamlet = names[rng.below(3)] }
+    if rng.chance(zone_chance) {
+      named = places.first_where(other => in_one_hamlet(other, place) and other.zone is not none)
+      place.zone = named?.zone else names[rng.below(min(limit, names.size))]
+    }
+
+    places.push(place)
+  }
+
+  zone_names = Set.of(places.filter_map(place => place.zone)).keys()
+  Village { ..village, placing: Placing { places, zone_names } }
+}
+
+fn in_one_hamlet(a: Place, b: Place) -> Bool { a.hamlet is not none and a.hamlet == b.hamlet }
+
+pub fn model_obeys(village: Village, zone_of: [Size]) -> Bool {
+  asked = village.placing else return true
+  for a, first in asked.places {
+    for b, second in asked.places {
+      is_shared = zone_of[a] == zone_of[b]
+      if in_one_hamlet(first, second) and not is_shared { return false }
+      if first.zone is some(one) and second.zone is some(other) and is_shared != (one == other) {
+        return false
+      }
+    }
+  }
+
+  true
+}
+
 // The most that the app can charge for a journey without overcharging another between its zones.
 pub fn model_fare(village: Village, zone_of: [Size], journey: Journey) -> Int {
   ends = (zone_of[journey.from], zone_of[journey.to])
@@ -99,9 +138,14 @@ pub fn all_zonings(size: Int, limit: Int) -> List<List<Size>> {
   zonings
 }
 
-// The least loss of any plan that keeps the protected fares, or none if there's no such plan.
+pub fn allowed_zonings(village: Village, limit: Int) -> List<List<Size>> {
+  all_zonings(village.stops.size, limit).filter(zone_of => model_obeys(village, zone_of))
+}
+
+// The least loss of any plan that keeps the placed stops and the protected fares, or none if
+// there's no such plan.
 pub fn model_least_loss(village: Village, limit: Int) -> (Int, Int, Int)? {
-  losses = all_zonings(village.stops.size, limit).map(zone_of => model_loss(village, zone_of))
+  losses = allowed_zonings(village, limit).map(zone_of => model_loss(village, zone_of))
   losses.filter(loss => loss.0 == 0).min()
 }
 

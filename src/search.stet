@@ -4,6 +4,7 @@ import ./improving
 import ./layout { Layout }
 import ./loss { Grid }
 import ./merging
+import ./placing { Blocks }
 import ./plan { Change, Plan, Zone, ZoneLimit, are_in_the_way, count_zones, is_zoning, keeps_pins }
 import ./village { Village }
 
@@ -19,6 +20,7 @@ pub data Found {
 
 pub type Obstacle =
   | cheaper_way_back  // No number of zones would help.
+  | placed_stops      // No number of zones would help, while the placed stops are kept.
   | too_few_zones     // Every choice of this many zones was ruled out.
   | none_found        // There may be a plan, but the search didn't come across one.
 
@@ -43,25 +45,33 @@ spec fn blames_ways_back(changes: [Change], village: Village) -> Bool {
     }
 }
 
+spec fn protects_nothing_uneven(village: Village) -> Bool {
+  every journey in village.journeys { not (journey.is_protected and village.is_uneven(journey)) }
+}
+
 // All that a refusal says, apart from whether every other choice of zones was ruled out.
 pub spec fn Refusal.is_true_of(self, village: Village, limit: ZoneLimit) -> Bool {
   @changes.size > 0 and match @obstacle {
     :cheaper_way_back => blames_ways_back(@changes, village)
-    :too_few_zones | :none_found => (every journey in village.journeys {
-      not (journey.is_protected and village.is_uneven(journey))
-    })
-      and any nearest: List<Zone> {
-        is_zoning(nearest, village.stops.size, limit)
-          and are_in_the_way(@changes, village.journeys, nearest)
+    :placed_stops => protects_nothing_uneven(village)
+      and village.placing is some(asked)
+      and any finest: List<Zone> {
+        asked.forces(finest) and are_in_the_way(@changes, village.journeys, finest)
       }
+    :too_few_zones | :none_found => protects_nothing_uneven(village) and any nearest: List<Zone> {
+      is_zoning(nearest, village.stops.size, limit)
+        and village.allows(nearest)
+        and are_in_the_way(@changes, village.journeys, nearest)
+    }
   }
 }
 
 // It can't reach a clock or real randomness, so the same village always gets the same plan.
 pub fn find_plan(village: Village, limit: ZoneLimit, max_steps: Int = usual_steps) -> Found
     uses nothing {
-  proved require village.is_well_formed()
+  proved require village.is_well_formed(), village.can_be_placed(limit)
   claim if succeeds { result.plan.keeps_promises(village, limit) }
+  claim if succeeds { village.allows(result.plan.zone_of) }
   claim if succeeds {
     result.uneven_count == village.journeys.count(journey => village.is_uneven(journey))
   }
@@ -81,14 +91,21 @@ pub fn find_plan(village: Village, limit: ZoneLimit, max_steps: Int = usual_step
   stops = Grid.of_stops(village)
   group_of = merging.matching_groups(stops)
   group_count = count_zones(group_of)
-  outcome = choose_zones(stops, group_of, min(limit, group_count), max_steps)
-  zone_of = merging.numbered_in_order(outcome.best.finished_zones())
-  plan = Plan.fit(village, zone_of, limit) catch unfit {
-    obstacle: Obstacle = if outcome.is_complete { :too_few_zones } else { :none_found }
+  (zone_of, is_best) = if village.placing is some(asked) {
+    blocks = asked.blocks()
+    check_blocks(village, blocks)
+    choose_for_blocks(stops, blocks, limit, max_steps)
+  } else {
+    outcome = choose_zones(stops, group_of, min(limit, group_count), max_steps)
+    (outcome.best.finished_zones(), outcome.is_complete)
+  }
+
+  plan = Plan.fit(village, merging.numbered_in_order(zone_of), limit) catch unfit {
+    obstacle: Obstacle = if is_best { :too_few_zones } else { :none_found }
     fail Refusal { obstacle, changes: unfit.changes }
   }
 
-  Found { plan, group_count, uneven_count, is_best: outcome.is_complete }
+  Found { plan, group_count, uneven_count, is_best }
 }
 
 // Counts the journeys that cost more than the way back, and fails if one of those is protected.
@@ -121,6 +138,33 @@ fn count_uneven(village: Village) -> Size {
   }
 
   plan.changes(village.journeys).size
+}
+
+// Fails if a protected fare would be cut even with a zone for each block.
+fn check_blocks(village: Village, blocks: Blocks) {
+  _ = Plan.fit(village, blocks.of_stop, blocks.count) catch unfit {
+    fail Refusal { obstacle: :placed_stops, changes: unfit.changes }
+  }
+}
+
+// Searches as if each block were one stop. Returns each stop's zone, and whether that's the best.
+fn choose_for_blocks(
+  stops: Grid,
+  blocks: Blocks,
+  limit: ZoneLimit,
+  max_steps: Int,
+) -> (List<Zone>, Bool) {
+  var places =
+    stops.between_sets(blocks.of_stop.map(block => some(block)), blocks.count, blocks.pinned)
+
+  // The searches can then stop as soon as they lose no more than the blocks themselves do.
+  places.write_off_loss()
+  group_of = merging.matching_groups(places)
+  outcome = choose_zones(places, group_of, min(limit, count_zones(group_of)), max_steps)
+  zone_of_block = outcome.best.finished_zones()
+
+  // One zone leaves no choice, though in a large village the steps run out before that's shown.
+  (blocks.of_stop.map(block => zone_of_block[block]), outcome.is_complete or limit == 1)
 }
 
 // Zones the groups first, and then the stops. Neither step takes a layout that isn't better than

@@ -1,7 +1,8 @@
 import ./samples {
   FewStops, each_stop_alone, model_fare, model_least_loss, model_loss, random_village, village_of,
-  village_of_hamlets,
+  village_of_hamlets, with_placed_stops,
 }
+import ./placing { Place, Placing }
 import ./village { Journey, max_fare, max_yearly_trips }
 
 // Four stops along a road, with 100 yen for each step.
@@ -41,16 +42,23 @@ test "a protected journey that's dearer than the way back never fits" {
 
 type FewZones = Int where 1 <= it <= 4
 
+fn model_obstacle(village: Village) -> Obstacle {
+  if model_loss(village, each_stop_alone(village)).0 > 0 { return :cheaper_way_back }
+  fits_with_more_zones = samples.allowed_zonings(village, village.stops.size)
+    .any(zone_of => model_loss(village, zone_of).0 == 0)
+  if fits_with_more_zones { :too_few_zones } else { :placed_stops }
+}
+
 fn expect_the_models_plan(village: Village, limit: ZoneLimit, max_steps: Int) {
   least = model_least_loss(village, limit)
   found = find_plan(village, limit, max_steps) catch refusal {
-    fits_with_more_zones = model_loss(village, each_stop_alone(village)).0 == 0
     expect least is none and not refusal.changes.is_empty()
-    expect refusal.obstacle == if fits_with_more_zones { :too_few_zones } else { :cheaper_way_back }
+    expect refusal.obstacle == model_obstacle(village)
     return
   }
 
   zone_of = found.plan.zone_of
+  expect samples.model_obeys(village, zone_of)
   expect found.is_best and least == model_loss(village, zone_of)
   expect Set.of(zone_of).size == found.plan.zone_count() and found.plan.zone_count() <= limit
   changes = village.journeys.map(journey => Change {
@@ -69,6 +77,46 @@ test "a small village gets the best plan there is, or a true refusal" (
 ) {
   set_time_limit(120s)
   expect_the_models_plan(random_village(size, seed), limit, 50_000)
+}
+
+test "with placed stops, it gets the best plan that obeys them, or a true refusal" (
+  size: FewStops,
+  limit: FewZones,
+  seed: Int,
+) {
+  set_time_limit(120s)
+  village = with_placed_stops(random_village(size, seed), limit, seed)
+  expect_the_models_plan(village, limit, 50_000)
+}
+
+fn placed(village: Village, place: fn(Int) -> Place) -> Village {
+  places = List.filled_by(village.stops.size, stop => place(stop))
+  zone_names = Set.of(places.filter_map(each_place => each_place.zone)).keys()
+  Village { ..village, placing: Placing { places, zone_names } }
+}
+
+test "the only choice is certain, even with no steps to search" {
+  village = village_of(30, (a, b) => 100 * (b - a))
+  (asked, limit) = each(
+    (placed(village, stop => Place { zone: "Z{stop % 4}" }), 9),
+    (
+      placed(village, stop => Place {
+        hamlet: "H{stop % 4}",
+        zone: if stop < 4 { some("Z{stop}") } else { none },
+      }),
+      4,
+    ),
+    (placed(village, _ => Place { hamlet: "All" }), 9),
+    (placed(village, _ => Place {}), 1),
+  )
+
+  expect find_plan(asked, limit, max_steps: 0).is_best
+}
+
+test "a file that rules out no plan changes no zone" (limit: FewZones, named: u8, seed: Int) {
+  village = village_of_hamlets(14, 6, 0, seed)
+  asked = placed(village, stop => if stop == named % 16 { Place { zone: "A" } } else { Place {} })
+  expect find_plan(asked, limit, 10_000).plan == find_plan(village, limit, 10_000).plan
 }
 
 // Numbers the groups of matching stops, in a village whose fares are the same both ways.

@@ -1,4 +1,5 @@
 // The village as it is today: its stops, and the journeys between them.
+import ./placing { Placing }
 
 // These two limits are what lets a year's income, which is at most their product, fit in an Int.
 pub const max_fare = 1_000_000_000
@@ -19,7 +20,7 @@ pub spec fn Journey.is_way_back_of(self, other: Journey) -> Bool {
   @from == other.to and @to == other.from
 }
 
-pub data Village { stops: List<Text>, journeys: List<Journey> }
+pub data Village { stops: List<Text>, journeys: List<Journey>, placing: Placing? = none }
 
 // Whether there's a journey from each of `count` stops to each other one, with none listed twice
 // and none to an unknown stop.
@@ -35,6 +36,16 @@ pub spec fn connect(journeys: [Journey], count: Int) -> Bool {
 
 pub spec fn Village.is_well_formed(self) -> Bool {
   @stops.size >= 2 and connect(@journeys, @stops.size)
+}
+
+// Whether the placed stops, if there are any, could be put in `limit` zones.
+pub spec fn Village.can_be_placed(self, limit: Int) -> Bool {
+  if @placing is some(asked) { asked.is_for(@stops.size, limit) }
+}
+
+// Whether these zones obey the placed stops, if there are any.
+pub spec fn Village.allows(self, zone_of: [Size]) -> Bool {
+  if @placing is some(asked) { asked.allows(zone_of) }
 }
 
 // Whether a journey costs more than the way back.

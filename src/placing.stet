@@ -1,0 +1,86 @@
+// What the office asks of the zones: which stops are in a named zone, and which make up a hamlet.
+import ./plan { Zone }
+import ./village { Stop }
+
+// What one stop's own row asks for. A name is always spelled as it first was, so `==` compares it.
+pub data Place { zone: Text? = none, hamlet: Text? = none }
+
+pub data Placing { places: List<Place>, zone_names: List<Text> }
+
+// Whether it has a place for each stop, names at most `limit` zones, and puts no hamlet in two.
+pub spec fn Placing.is_for(self, stop_count: Int, limit: Int) -> Bool {
+  @places.size == stop_count
+    and @zone_names.size <= limit
+    and (every place in @places {
+      if place.zone is some(name) { @zone_names.has(name) }
+    })
+    and every a in @places {
+      every b in @places {
+        if a.is_in_hamlet_of(b) and a.zone is not none and b.zone is not none { a.zone == b.zone }
+      }
+    }
+}
+
+spec fn Place.is_in_hamlet_of(self, other: Place) -> Bool {
+  @hamlet is not none and @hamlet == other.hamlet
+}
+
+// Whether each hamlet is whole, and stops with named zones share one just when the name is the
+// same.
+pub spec fn Placing.allows(self, zone_of: [Zone]) -> Bool {
+  zone_of.size == @places.size and every a, first in @places {
+    every b, second in @places {
+      (if first.is_in_hamlet_of(second) { zone_of[a] == zone_of[b] })
+        and if first.zone is not none and second.zone is not none {
+          (zone_of[a] == zone_of[b]) == (first.zone == second.zone)
+        }
+    }
+  }
+}
+
+// Whether these zones are allowed, and only put together the stops that all allowed zones do.
+pub spec fn Placing.forces(self, zone_of: [Zone]) -> Bool {
+  @allows(zone_of) and every other: List<Zone> {
+    if @allows(other) {
+      every a in 0..zone_of.size {
+        every b in 0..zone_of.size {
+          if zone_of[a] == zone_of[b] { other[a] == other[b] }
+        }
+      }
+    }
+  }
+}
+
+// A block is a set of stops that can only move together.
+type Block = zone(Text) | hamlet(Text) | alone(Stop)
+
+// The first `pinned` blocks are named zones, which can't share a zone with each other.
+pub data Blocks { of_stop: List<Size>, count: Size, pinned: Size }
+
+fn Placing.block(self, stop: Stop) -> Block {
+  place = @places[stop]
+  if place.zone is some(name) { return :zone(name) }
+  hamlet = place.hamlet else return :alone(stop)
+  for other in @places {
+    if other.hamlet == hamlet and other.zone is some(name) { return :zone(name) }
+  }
+
+  :hamlet(hamlet)
+}
+
+pub fn Placing.blocks(self) -> Blocks {
+  // A single name has no other to stay apart from, so it needn't change how the search goes.
+  var blocks = List<Block>()
+  if @zone_names.size > 1 { blocks = @zone_names.map(name => Block.zone(name)) }
+  pinned = blocks.size
+
+  var of_stop = List<Size>()
+  for stop in 0..@places.size {
+    block = @block(stop)
+    number = blocks.find(block) else blocks.size
+    if number == blocks.size { blocks.push(block) }
+    of_stop.push(number)
+  }
+
+  Blocks { of_stop, count: blocks.size, pinned }
+}
