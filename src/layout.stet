@@ -1,5 +1,5 @@
 // Zones that are being filled one stop at a time, with what they've lost so far.
-import ./loss { Bundle, Grid, Loss, no_journeys, no_loss }
+import ./loss { Bundle, Grid, Loss, no_journeys }
 import ./plan { Zone }
 import ./village { Stop }
 
@@ -57,7 +57,7 @@ pub fn Layout.links(self, stops: Grid, stop: Stop) -> Links {
   proved require @zone_of.size == stops.size, stop < stops.size, @zone_of[stop] is none
   claim result.stop == stop, @can_place(result)
 
-  var to_zone = List.filled(@zones.size, no_journeys), loss = no_loss
+  var to_zone = List.filled(@zones.size, no_journeys), loss = stops.at(stop, stop).loss()
   for other, place in @zone_of {
     if place is some(zone) { to_zone[zone] = to_zone[zone].joined(stops.at(stop, other)) }
   }

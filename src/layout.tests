@@ -11,3 +11,11 @@ test "placing stops one by one loses what placing them at once does" (size: FewS
     expect layout == Layout.new(stops, layout.zone_of, 3)
   }
 }
+
+test "placing a set of stops counts what it loses inside itself" (size: FewStops, seed: Int) {
+  all_in_one = List.filled_by(size, _ => some(Size(0)))
+  set = Grid.of_stops(random_village(size, seed)).between_sets(all_in_one, 1)
+  var layout = Layout.new(set, [none], 1)
+  layout.place(layout.links(set, 0), 0)
+  expect layout.loss == set.loss()
+}

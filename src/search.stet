@@ -6,6 +6,7 @@ import ./loss { Grid }
 import ./merging
 import ./placing { Blocks }
 import ./plan { Change, Plan, Zone, ZoneLimit, are_in_the_way, count_zones, is_zoning, keeps_pins }
+import ./rejoining
 import ./village { Village }
 
 // How much work a search may do. This takes a few seconds.
@@ -94,7 +95,7 @@ pub fn find_plan(village: Village, limit: ZoneLimit, max_steps: Int = usual_step
   (zone_of, is_best) = if village.placing is some(asked) {
     blocks = asked.blocks()
     check_blocks(village, blocks)
-    choose_for_blocks(stops, blocks, limit, max_steps)
+    choose_for_blocks(stops, group_of, blocks, limit, max_steps)
   } else {
     outcome = choose_zones(stops, group_of, min(limit, group_count), max_steps)
     (outcome.best.finished_zones(), outcome.is_complete)
@@ -150,6 +151,7 @@ fn check_blocks(village: Village, blocks: Blocks) {
 // Searches as if each block were one stop. Returns each stop's zone, and whether that's the best.
 fn choose_for_blocks(
   stops: Grid,
+  group_of: [Zone],
   blocks: Blocks,
   limit: ZoneLimit,
   max_steps: Int,
@@ -159,12 +161,29 @@ fn choose_for_blocks(
 
   // The searches can then stop as soon as they lose no more than the blocks themselves do.
   places.write_off_loss()
-  group_of = merging.matching_groups(places)
-  outcome = choose_zones(places, group_of, min(limit, count_zones(group_of)), max_steps)
-  zone_of_block = outcome.best.finished_zones()
+  matching = merging.matching_groups(places)
+  outcome = choose_zones(places, matching, min(limit, count_zones(matching)), max_steps)
+  rules_out_nothing = blocks.count == stops.size and blocks.pinned == 0
+  zone_of_block = if rules_out_nothing {
+    outcome.best.finished_zones()
+  } else {
+    rejoining.rejoin(places, outcome.best, matching_pairs(group_of, blocks), max_steps / 2)
+  }
 
   // One zone leaves no choice, though in a large village the steps run out before that's shown.
   (blocks.of_stop.map(block => zone_of_block[block]), outcome.is_complete or limit == 1)
+}
+
+// The blocks of each two stops that match.
+fn matching_pairs(group_of: [Zone], blocks: Blocks) -> List<rejoining.Pair> {
+  var pairs = List<rejoining.Pair>()
+  for a, group in group_of {
+    for b, other in group_of {
+      if group == other { pairs.push((blocks.of_stop[a], blocks.of_stop[b])) }
+    }
+  }
+
+  pairs
 }
 
 // Zones the groups first, and then the stops. Neither step takes a layout that isn't better than

@@ -175,3 +175,45 @@ test "the highest fare and the most trips don't overflow" {
   extreme.journeys[1].trips = max_yearly_trips - (extreme.journeys.size - 1)
   expect_the_models_plan(extreme, each(1, 2, 3), 50_000)
 }
+
+test "matching stops follow one of theirs that's placed, and take no spare zone" {
+  // Stops 0 to 3 match, and stop 4 is dearer. Stops 2 and 3 lose nothing by joining either name.
+  village = village_of(5, (_, b) => if b == 4 { 500 } else { 200 })
+  names: List<Text?> = ["North", "South", none, none, "North"]
+  zone_of = find_plan(placed(village, stop => Place { zone: names[stop] }), 5).plan.zone_of
+  expect Set.of(zone_of).size == 2 and zone_of[2] == zone_of[3]
+}
+
+// The pairs of matching stops that share a zone. Stops match if sharing one changes no fare.
+fn joined_pairs(village: Village, zone_of: [Size]) -> Set<(Int, Int)> {
+  alone = each_stop_alone(village)
+  var pairs = Set<(Int, Int)>()
+  for a in alone {
+    for b in alone[..a] {
+      if zone_of[a] != zone_of[b] { continue }
+      shared = alone.map(stop => if stop == a { b } else { stop })
+      if model_loss(village, shared) == model_loss(village, alone) { _ = pairs.add((a, b)) }
+    }
+  }
+
+  pairs
+}
+
+type FewGroups = Int where 2 <= it <= 4
+
+test "no plan that's as good and obeys the file joins more of the matching stops" (
+  groups: FewGroups,
+  limit: FewZones,
+  seed: Int,
+) {
+  set_time_limit(120s)
+  village = with_placed_stops(village_of_hamlets(7, groups, 0, seed), limit, seed)
+  zone_of = find_plan(village, limit, 1_000_000).plan.zone_of
+  (loss, joined) = (model_loss(village, zone_of), joined_pairs(village, zone_of))
+  for other in samples.allowed_zonings(village, limit) {
+    if model_loss(village, other) > loss { continue }
+    expect model_loss(village, other) == loss
+    also_joined = joined_pairs(village, other)
+    expect also_joined == joined or not also_joined.has_all(joined)
+  }
+}

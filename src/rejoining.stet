@@ -1,0 +1,87 @@
+// Brings matching stops back together wherever that loses nothing.
+//
+// The other searches keep matching places together. But a hamlet or a named zone seldom matches
+// anything, even if each of its stops does, so they can part those stops for no gain.
+import ./exhausting
+import ./layout { Layout }
+import ./loss { Grid, Loss }
+import ./merging
+import ./plan { Zone, count_zones, is_zoning, keeps_pins }
+
+// Two places that have a matching stop each.
+pub type Pair = (Size, Size)
+
+// For each pair that's parted, looks for zones that lose no more, join that pair, and keep together
+// those that were joined before. `pairs` lists each both ways round, and its first is the one to
+// move.
+pub fn rejoin(places: Grid, start: Layout, pairs: [Pair], max_steps: Int) -> List<Zone> {
+  proved require start.is_for(places, start.zone_count()), start.is_finished(), places.size > 0
+  proved require every pair in pairs { pair.0 < places.size and pair.1 < places.size }
+  claim is_zoning(result, places.size, start.zone_count()), keeps_pins(result, places.pinned)
+
+  // The places in a set stay in one zone from now on.
+  var zone_of = start.finished_zones(), set_of = List.filled_by(places.size, place => Size(place))
+  for pair in pairs {
+    if zone_of[pair.0] == zone_of[pair.1] and can_join(places, set_of, pair) {
+      set_of = joined(set_of, pair)
+    }
+  }
+
+  // One pair is enough to speak for two sets.
+  var seen = Set<Pair>(), parted = List<Pair>()
+  for pair in pairs {
+    if can_join(places, set_of, pair) and seen.add((set_of[pair.0], set_of[pair.1])) {
+      parted.push(pair)
+    }
+  }
+
+  parted.truncate(max(max_steps, 0) / (places.size * places.size))
+  var least = start.loss
+  for pair in parted {
+    if not can_join(places, set_of, pair) { continue }
+    sets = joined(set_of, pair)
+    moved = List.filled_by(
+      places.size,
+      place => zone_of[if set_of[place] == set_of[pair.0] { pair.1 } else { place }],
+    )
+
+    // A search can run over by as much as it takes to weigh each place once.
+    steps = max_steps / parted.size - places.size * start.steps_per_stop()
+    (found, loss) = search_sets(places, sets, moved, start.zone_count(), steps)
+    if loss <= least {
+      zone_of = found
+      set_of = sets
+      least = loss
+    }
+  }
+
+  zone_of
+}
+
+fn can_join(places: Grid, set_of: [Size], pair: Pair) -> Bool {
+  set_of[pair.0] != set_of[pair.1] and set_of[pair.0] >= places.pinned
+}
+
+fn joined(set_of: [Size], pair: Pair) -> List<Size> {
+  merging.numbered_in_order(set_of.map(set => if set == set_of[pair.0] {
+    set_of[pair.1]
+  } else {
+    set
+  }))
+}
+
+// The best zones that it finds with each set whole, starting from `zone_of`, and what they lose.
+fn search_sets(
+  places: Grid,
+  set_of: [Size],
+  zone_of: [Zone],
+  zone_count: Size,
+  max_steps: Int,
+) -> (List<Zone>, Loss) {
+  sets = places.between_sets(set_of.map(set => some(set)), count_zones(set_of), places.pinned)
+  firsts = List.filled_by(sets.size, set => set_of.find(set) else panic("no set is empty"))
+  start = Layout.new(sets, firsts.map(place => some(zone_of[place])), zone_count)
+  best = exhausting.search(sets, start, max_steps).best
+  zone_of_set = best.finished_zones()
+  (set_of.map(set => zone_of_set[set]), best.loss)
+}
