@@ -1,4 +1,5 @@
 // Reads the old fare table: a grid with the stops along the top and down the side.
+import csv
 import unicode
 import ./sheet { Problem, Row }
 import ./village { Journey, Stop, Yen, max_fare }
@@ -145,6 +146,13 @@ pub fn FareTable.stop_in(self, row: Row, column: Size) -> Stop {
   name = row.cell(column)
   @stop_by_key.get(sheet.name_key(name))
     else fail row.problem("\"{name}\" isn't one of the stops along the top of the fare table")
+}
+
+// The same, for a cell that may have the ' that zones.csv puts before a name that looks like a
+// formula.
+pub fn FareTable.guarded_stop_in(self, row: Row, column: Size) -> Stop {
+  @stop_by_key.get(sheet.name_key(csv.unescape_formula(row.cell(column))))
+    else @stop_in(row, column)
 }
 
 fn FareTable.cell(self, from: Stop, to: Stop) -> Cell {

@@ -1,6 +1,6 @@
 // Reads the two files that list journeys by their stops: the ridership and the protected journeys.
 import ./fare_table { FareTable }
-import ./sheet { Row }
+import ./sheet { Row, column }
 import ./village { Journey, Stop, Trips, max_yearly_trips }
 
 type Ends = (Stop, Stop)
@@ -99,12 +99,6 @@ spec fn trips_for(row: Row, header: Row, fares: FareTable, ends: Ends) -> Int {
   } else {
     0
   }
-}
-
-fn column(header: Row, name: Str) -> Size {
-  keys = header.cells.map(cell => sheet.name_key(cell))
-  if keys.count(key => key == name) > 1 { fail header.problem("two columns are called \"{name}\"") }
-  keys.find_where(key => key == name) else fail header.problem("no column is called \"{name}\"")
 }
 
 // Only a journey from a stop to itself can lack a fare.

@@ -5,6 +5,8 @@ import ./village { Stop }
 // What one stop's own row asks for. A name is always spelled as it first was, so `==` compares it.
 pub data Place { zone: Text? = none, hamlet: Text? = none }
 
+pub fn Place.is_blank(self) -> Bool { @zone is none and @hamlet is none }
+
 pub data Placing { places: List<Place>, zone_names: List<Text> }
 
 // Whether it has a place for each stop, names at most `limit` zones, and puts no hamlet in two.

@@ -54,6 +54,16 @@ fn Row.is_wider_than(self, other: Row) -> Bool {
   @cells.size > other.cells.size or @filled_size() > other.filled_size()
 }
 
+pub fn column(header: Row, name: Str) -> Size {
+  optional_column(header, name) else fail header.problem("no column is called \"{name}\"")
+}
+
+pub fn optional_column(header: Row, name: Str) -> Size? {
+  keys = header.cells.map(cell => name_key(cell))
+  if keys.count(key => key == name) > 1 { fail header.problem("two columns are called \"{name}\"") }
+  keys.find_where(key => key == name)
+}
+
 // Two names are the same if their keys are. Case and the width of characters don't count.
 pub fn name_key(name: Str) -> Text { unicode.name_key(unicode.nfkc(name)) }
 

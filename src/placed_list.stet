@@ -1,0 +1,61 @@
+// Reads the file that puts stops in named zones and hamlets. It may be an earlier plan's zones.csv,
+// so the ' that guards a name against being run as a formula is taken off again.
+import csv
+import ./fare_table { FareTable }
+import ./placing { Place, Placing }
+import ./plan { ZoneLimit }
+import ./sheet { Row, column, optional_column }
+import ./village { Stop }
+
+// Each name as it was first spelled, by its key.
+type Spellings = Map<Text, Text>
+
+// Fails at the first row that's at fault.
+pub fn read(bytes: [u8], fares: FareTable, limit: ZoneLimit) -> Placing {
+  claim if succeeds { result.is_for(fares.stops.size, limit) }
+
+  list = sheet.read(bytes)
+  stop_column = column(list.header, "stop")
+  (zone_column, hamlet_column) =
+    (optional_column(list.header, "zone"), optional_column(list.header, "hamlet"))
+  if zone_column is none and hamlet_column is none {
+    fail list.header.problem(`no column is called "zone" or "hamlet"`)
+  }
+
+  var places = List.filled(fares.stops.size, Place {}), listed = Set<Stop>()
+  var zones = Spellings(), hamlets = Spellings()
+  for row in list.rows {
+    place = Place {
+      zone: name_in(row, zone_column, edit zones),
+      hamlet: name_in(row, hamlet_column, edit hamlets),
+    }
+
+    if row.cell(stop_column).is_empty() and place.is_blank() { continue }
+    stop = fares.guarded_stop_in(row, stop_column)
+    if not listed.add(stop) { fail row.problem("\"{fares.stops[stop]}\" has two rows") }
+    check_hamlet(place, places, row)
+    if place.zone is some(name) and zones.size > limit {
+      fail row.problem("\"{name}\" is one named zone too many, since --zones is {limit}")
+    }
+
+    places[stop] = place
+  }
+
+  Placing { places, zone_names: zones.values() }
+}
+
+// Returns none for a blank cell, or if there's no such column.
+fn name_in(row: Row, at: Size?, edit spellings: Spellings) -> Text? {
+  name = csv.unescape_formula(row.cell(try at))
+  if name.is_empty() { return none }
+  spellings.get_or_insert(sheet.name_key(name), name)
+}
+
+fn check_hamlet(place: Place, earlier: [Place], row: Row) {
+  Place { zone: some(zone), hamlet: some(hamlet) } = place else return
+  for other in earlier {
+    if other.hamlet == hamlet and other.zone is some(first) and first != zone {
+      fail row.problem("the hamlet \"{hamlet}\" has stops in two zones, \"{first}\" and \"{zone}\"")
+    }
+  }
+}

@@ -1,0 +1,50 @@
+fn read_text(text: Str, limit: ZoneLimit = 2) -> Placing {
+  read(text, FareTable.read(",Hall,Farm,@Home,'Bay,'=Mill"), limit)
+}
+
+fn problem_in(text: Str, limit: ZoneLimit = 2) -> Text {
+  _ = read_text(text, limit) catch e { return "{e.line else 0}: {e.message}" }
+  "no problem"
+}
+
+test "names match as stops' do, and are kept as they were first spelled" {
+  placed =
+    read_text("note,Hamlet,ZONE,stop\nx,Ford,Town,farm\n,ＦＯＲＤ, ｔｏｗｎ ,Hall\n,town,,'Bay")
+  in_town = Place { zone: "Town", hamlet: "Ford" }
+  expect placed.places == [in_town, in_town, Place {}, Place { hamlet: "town" }, Place {}]
+  expect placed.zone_names == ["Town"]
+}
+
+test "a blank cell, a stop with no row and a row with only a note ask for nothing" {
+  placed = read_text(each("stop,zone", "stop,hamlet\nHall,\nFarm", "stop,zone,note\n,,to do"))
+  expect placed.places.all(place => place.is_blank()) and placed.zone_names.is_empty()
+}
+
+test "a name is the same with or without its guard against formulas" {
+  home = each("@Home", "'@Home")
+  mill = each("'=Mill", "''=Mill")
+  placed = read_text("stop,zone\n{home},'=Top\n{mill},=top")
+  expect placed.places.map(place => place.zone) == [none, none, "=Top", none, "=Top"]
+}
+
+test "each mistake is named, with its line" {
+  expect problem_in("zone,hamlet") == `1: no column is called "stop"`
+  expect problem_in("stop,zones") == `1: no column is called "zone" or "hamlet"`
+  expect problem_in("stop,hamlet,Zone,zone") == `1: two columns are called "zone"`
+  expect problem_in("stop,zone\nHal,")
+    == `2: "Hal" isn't one of the stops along the top of the fare table`
+  expect problem_in("stop,zone\n,A")
+    == `2: "" isn't one of the stops along the top of the fare table`
+  expect problem_in("stop,zone\nHall,\nFarm,A\nHALL,") == `4: "Hall" has two rows`
+  expect problem_in("stop,zone,hamlet\nHall,A,Ford\n@Home,,Ford\nFarm,B,ford")
+    == `4: the hamlet "Ford" has stops in two zones, "A" and "B"`
+  expect problem_in("stop,zone\nHall,A\nFarm,a\n@Home,B\n'Bay,C", 1)
+    == `4: "B" is one named zone too many, since --zones is 1`
+}
+
+test "of several mistakes, the one on the earliest line is named" {
+  rows = ["Hal,,", "Hall,,", "Farm,B,Ford", "@Home,C,"]
+  (first, second) = (each(0..4), each(0..4))
+  text = "stop,zone,hamlet\nHall,A,Ford\n'Bay,B,\n{rows[first]}\n{rows[second]}"
+  expect problem_in(text).starts_with("4: ")
+}
