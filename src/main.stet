@@ -6,6 +6,7 @@ import printf
 import system
 import ./fare_table { FareTable }
 import ./journey_lists
+import ./placed_list
 import ./plan { Change, Plan, ZoneLimit }
 import ./report
 import ./search
@@ -18,6 +19,8 @@ data Options {
   ridership: cli.File,  // a CSV of one year's trips, with the columns from, to and trips
   // a CSV of journeys that must keep their fares, with the columns from and to
   protected: cli.File?,
+  // a CSV that puts stops in named zones or hamlets, with the column stop, and zone, hamlet or both
+  placed: cli.File?,
   zones: ZoneLimit,  // the most zones that the app accepts
   out: cli.File,     // a new or empty folder for zones.csv, prices.csv and changes.csv
 }
@@ -62,7 +65,9 @@ fn read_file<T: Owned>(file: cli.File, parse: fn([u8]) -> T fails sheet.Problem)
 }
 
 fn read_village(options: Options) -> Village {
-  claim if succeeds { result.is_well_formed() }
+  claim if succeeds {
+    result.is_well_formed() and result.can_be_placed(options.zones)
+  }
 
   var (fares, journeys) = read_file(options.fares, bytes => {
     grid = FareTable.read(bytes)
@@ -75,24 +80,30 @@ fn read_village(options: Options) -> Village {
     read_file(file, bytes => journey_lists.read_protected(bytes, fares, edit journeys))
   }
 
-  Village { stops: fares.stops, journeys }
+  placing = if options.placed is some(file) {
+    some(read_file(file, bytes => placed_list.read(bytes, fares, options.zones)))
+  } else {
+    none
+  }
+
+  Village { stops: fares.stops, journeys, placing }
 }
 
 // The folder appears with all three files or not at all, and never replaces one that has files.
 fn save_plan(options: Options, village: Village, plan: Plan, changes: [Change]) {
-  proved require plan.keeps_promises(village, options.zones)
+  proved require plan.keeps_promises(village, options.zones), village.allows(plan.zone_of)
   proved require plan.has_changes(village.journeys, changes)
   proved require changes.all_distinct(change => change.journey.ends())
   claim if succeeds {
     report.zones_file(village, plan) returned _
-      and report.prices_file(plan) returned _
+      and report.prices_file(village, plan) returned _
       and report.changes_file(village, changes) returned _
       and file_trees.save_tree_with returned _
   }
 
   files = [
     ("zones.csv", report.zones_file(village, plan)),
-    ("prices.csv", report.prices_file(plan)),
+    ("prices.csv", report.prices_file(village, plan)),
     ("changes.csv", report.changes_file(village, changes)),
   ]
   new_folder = system.TreeOptions {

@@ -297,6 +297,163 @@ test "a half table with a label may have zeros on its diagonal" with scenarios {
   })
 }
 
+fn with_six_stops(scene: fn()) {
+  fares = """
+    ,役場,診療所,上野,下野,@ホーム,駅
+    診療所,200
+    上野,400,400
+    下野,300,300,200
+    @ホーム,400,400,200,300
+    駅,500,500,800,700,800
+    """
+  trips = """
+    from,to,trips
+    上野,診療所,120
+    診療所,上野,100
+    下野,役場,80
+    @ホーム,診療所,30
+    役場,駅,200
+    上野,駅,10
+    下野,@ホーム,5
+    """
+  scenarios.run(
+    main,
+    autostart: false,
+    files: [("fares", fares.bytes), ("trips", trips.bytes)],
+    scene,
+  )
+}
+
+fn zones_written() -> List<Text> { rows_of("plan/zones.csv")[1..].map(row => row[1]) }
+
+fn expect_the_same_files(folder: Str, other: Str) {
+  for name in ["zones.csv", "prices.csv", "changes.csv"] {
+    expect scenarios.read_file_bytes("{folder}/{name}")
+      == scenarios.read_file_bytes("{other}/{name}")
+  }
+}
+
+test "each hamlet stays whole" with scenarios {
+  with_six_stops(() => {
+    write_file(
+      "placed",
+      "stop,hamlet,note\n役場,町\n診療所,町\n上野,野,by the bridge\n下野,野\n駅,\n",
+    )
+    stdout = """
+      6 stops in 5 groups with matching fares became 4 zones.
+      Cheaper journeys:   8 of 30
+      Protected journeys: 0 kept
+      Placed stops:       4 kept
+      Yearly cost:        ¥23,500 (income goes from ¥233,500 to ¥210,000)
+      No other choice of zones keeps the placed stops and protected fares and loses less.
+
+      """
+    expect run_command("fares --ridership trips --placed placed --zones 4 --out plan")
+      == CommandResult { stdout }
+    expect zones_written() == ["1", "1", "2", "2", "3", "4"]
+  })
+}
+
+test "a hamlet follows its named stop, and the plan's zones give the same plan again"
+    with scenarios {
+  with_six_stops(() => {
+    write_file("kept", "from,to\n@ホーム,診療所\n")
+    write_file("placed", "stop,zone,hamlet\n駅,1,\n下野,,野\n上野,North,野\n")
+    stdout = """
+      6 stops in 5 groups with matching fares became 3 zones.
+      Cheaper journeys:   14 of 30
+      Protected journeys: 1 kept
+      Placed stops:       3 kept
+      Yearly cost:        ¥48,500 (income goes from ¥233,500 to ¥185,000)
+      No other choice of zones keeps the placed stops and protected fares and loses less.
+
+      """
+    expect run_command(
+      "fares --ridership trips --protected kept --placed placed --zones 3 --out plan"
+    ) == CommandResult { stdout }
+    expect zones_written() == ["2", "2", "North", "North", "1", "1"]
+    expect lines_of("plan/prices.csv")
+      == ["zone,2,North,1", "2,200,300,400", "North,300,200,200", "1,400,200,800"]
+    expect run_command(
+      "fares --ridership trips --protected kept --placed plan/zones.csv --zones 3 --out again"
+    ) == CommandResult { stdout: stdout.replace("3 kept", "6 kept") }
+    expect_the_same_files("plan", "again")
+  })
+}
+
+test "zones that are all named are priced as they are, however they're spelled" with scenarios {
+  with_six_stops(() => {
+    write_file(
+      "placed",
+      "Zone,Stop\nTown,役場\nＴＯＷＮ,診療所\n town ,下野\nHills,上野\nhills,@ホーム\nStation,駅\n",
+    )
+    stdout = """
+      6 stops in 5 groups with matching fares became 3 zones.
+      Cheaper journeys:   16 of 30
+      Protected journeys: 0 kept
+      Placed stops:       6 kept
+      Yearly cost:        ¥58,500 (income goes from ¥233,500 to ¥175,000)
+      No other choice of zones keeps the placed stops and protected fares and loses less.
+
+      """
+    expect run_command("fares --ridership trips --placed placed --zones 6 --out plan")
+      == CommandResult { stdout }
+    expect zones_written() == ["Town", "Town", "Hills", "Town", "Hills", "Station"]
+  })
+}
+
+test "matching stops with different zone names are parted" with scenarios {
+  with_six_stops(() => {
+    write_file("placed", "stop,zone\n役場,A\n診療所,B\n")
+    stdout = """
+      6 stops in 5 groups with matching fares became 4 zones.
+      Cheaper journeys:   10 of 30
+      Protected journeys: 0 kept
+      Placed stops:       2 kept
+      Yearly cost:        ¥500 (income goes from ¥233,500 to ¥233,000)
+      No other choice of zones keeps the placed stops and protected fares and loses less.
+
+      """
+    expect run_command("fares --ridership trips --placed placed --zones 4 --out plan")
+      == CommandResult { stdout }
+    expect zones_written()[..2] == ["A", "B"]
+  })
+}
+
+test "a refusal blames the placed stops if no number of zones would help" with scenarios {
+  with_six_stops(() => {
+    write_file("kept", "from,to\n上野,診療所\n")
+    write_file("placed", "stop,hamlet\n上野,野\n下野,野\n")
+    stderr = """
+      fare-zones: could not fit the protected journeys into 6 zones, so nothing was written.
+      The placed stops are the cause. However many zones there were, they would cut:
+        上野 → 診療所: ¥400 to ¥300
+
+      """
+    expect run_command(
+      "fares --ridership trips --protected kept --placed placed --zones 6 --out plan"
+    ) == CommandResult { exit_code: 1, stderr }
+    expect not was_anything_written()
+  })
+}
+
+test "a hamlet can't be in two named zones" with scenarios {
+  with_six_stops(() => {
+    write_file("placed", "stop,zone,hamlet\n上野,North,川沿い\n駅,East,\n下野,South,川沿い\n")
+    expect run_command("fares --ridership trips --placed placed --zones 4 --out plan") == bad_input(
+      `placed, line 4: the hamlet "川沿い" has stops in two zones, "North" and "South"`
+    )
+  })
+}
+
+test "named zones count toward the limit" with scenarios {
+  with_six_stops(() => {
+    write_file("placed", "stop,zone\n役場,Town\n上野,Hills\n診療所,Town\n駅,Station\n")
+    expect run_command("fares --ridership trips --placed placed --zones 2 --out plan")
+      == bad_input(`placed, line 5: "Station" is one named zone too many, since --zones is 2`)
+  })
+}
+
 test "an earlier plan or an input is never overwritten" with scenarios {
   with_tool(() => {
     write_file("plan/zones.csv", "earlier")

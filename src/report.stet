@@ -1,8 +1,9 @@
 // Words the results: the three files, the summary, and the message when there's no plan.
 import csv
 import printf
-import ./plan { Change, Plan, Zone, ZoneLimit }
+import ./plan { Change, Plan, ZoneLimit }
 import ./search { Found, Refusal }
+import ./sheet
 import ./village { Village }
 
 // Without this mark, Excel in Japan reads the file as Shift JIS and garbles the stops' names.
@@ -15,20 +16,39 @@ fn spreadsheet(header: [Text], fill: fn(edit csv.Writer)) -> Text {
   byte_order_mark + writer.take_text()
 }
 
-fn zone_name(zone: Zone) -> Text { "{zone + 1}" }
+// A zone with no name gets the next number that isn't one of the names.
+fn zone_names(village: Village, plan: Plan) -> List<Text> {
+  var given = List<Text?>.filled(plan.zone_count(), none), taken = Set<Text>()
+  if village.placing is some(asked) {
+    for stop, place in asked.places {
+      name = place.zone else continue
+      given[plan.zone_of[stop]] = name
+      _ = taken.add(sheet.name_key(name))
+    }
+  }
 
-pub fn zones_file(village: Village, plan: Plan) -> Text {
-  spreadsheet(["stop", "zone"], (edit writer) => {
-    for stop, name in village.stops { writer.write_row([name, zone_name(plan.zone_of[stop])]) }
+  var number = 0
+  given.map(name => name else {
+    number += 1
+    while taken.has("{number}") { number += 1 }
+    "{number}"
   })
 }
 
-pub fn prices_file(plan: Plan) -> Text {
+pub fn zones_file(village: Village, plan: Plan) -> Text {
+  names = zone_names(village, plan)
+  spreadsheet(["stop", "zone"], (edit writer) => {
+    for stop, name in village.stops { writer.write_row([name, names[plan.zone_of[stop]]]) }
+  })
+}
+
+pub fn prices_file(village: Village, plan: Plan) -> Text {
+  names = zone_names(village, plan)
   var header: List<Text> = ["zone"]
-  for zone in 0..plan.zone_count() { header.push(zone_name(zone)) }
+  header.extend(names)
   spreadsheet(header, (edit writer) => {
     for from in 0..plan.zone_count() {
-      writer.write_cell(zone_name(from))
+      writer.write_cell(names[from])
       for to in 0..plan.zone_count() {
         writer.write_cell(if plan.price(from, to) is some(price) { "{price}" } else { "" })
       }
@@ -73,8 +93,15 @@ pub fn summary(village: Village, found: Found, changes: [Change]) -> Text {
   zones = found.plan.zone_count().with_noun("zone", "zones")
   (income, cost) = (village.yearly_income(), changes.sum(change => change.yearly_cost()))
   protected_count = village.journeys.count(journey => journey.is_protected)
+  (placed_line, kept) = if village.placing is some(asked) {
+    placed_count = asked.places.count(place => not place.is_blank())
+    ("\nPlaced stops:       {placed_count.with_commas()} kept", "placed stops and protected fares")
+  } else {
+    (Text(""), "protected fares")
+  }
+
   verdict = if found.is_best {
-    "No other choice of zones keeps the protected fares and loses less."
+    "No other choice of zones keeps the {kept} and loses less."
   } else {
     "This is the best that the search found. Another choice of zones might lose less."
   }
@@ -82,7 +109,7 @@ pub fn summary(village: Village, found: Found, changes: [Change]) -> Text {
   var text = """
     {stops} in {groups} with matching fares became {zones}.
     Cheaper journeys:   {changes.size.with_commas()} of {village.journeys.size.with_commas()}
-    Protected journeys: {protected_count.with_commas()} kept
+    Protected journeys: {protected_count.with_commas()} kept{placed_line}
     {cost_line(cost, income, income - cost)}
     {verdict}
 

@@ -1,3 +1,4 @@
+import ./placing { Place, Placing }
 import ./village { Journey }
 
 const to_clinic = Journey { from: 0, to: 2, fare: 1500, trips: 40 }
@@ -19,11 +20,21 @@ test "the files open in a spreadsheet, with no name run as a formula" {
   plan = Plan.fit(village, [0, 0, 1], 2)
   expect zones_file(village, plan)
     == "\u{feff}stop,zone\r\n役場,1\r\n\"'=School\",\"1\"\r\n\"Clinic, east\",2\r\n"
-  expect prices_file(plan) == "\u{feff}zone,1,2\r\n1,200,300\r\n2,300,\r\n"
+  expect prices_file(village, plan) == "\u{feff}zone,1,2\r\n1,200,300\r\n2,300,\r\n"
   expect changes_file(village, plan.changes(village.journeys))
     == "\u{feff}from,to,old_fare,new_fare,trips,yearly_cost\r\n"
       + "役場,\"Clinic, east\",1500,300,40,48000\r\n"
       + "\"Clinic, east\",役場,400,300,0,0\r\n"
+}
+
+test "a named zone is guarded like a stop, and the numbers skip the names" {
+  var village = small_village()
+  places: List<Place> = [Place { zone: "=Top" }, Place {}, Place { zone: "１" }]
+  village.placing = Placing { places, zone_names: ["１", "=Top"] }
+  plan = Plan.fit(village, [0, 1, 2], 3)
+  expect csv.rows(zones_file(village, plan), ',').map(row => row[1]) == ["zone", "'=Top", "2", "１"]
+  prices = csv.rows(prices_file(village, plan), ',')
+  expect prices[0][1..] == ["'=Top", "2", "１"] and prices[1..].map(row => row[0]) == prices[0][1..]
 }
 
 test "the summary adds up the cost, and doesn't call a plan the best unless it's known to be" {
