@@ -513,13 +513,28 @@ fn rows_of(path: Str) -> List<List<Text>> {
   csv.rows(text, ',').map(row => row.map(cell => csv.unescape_formula(cell)))
 }
 
+// Each zone's name, for zones that are counted in the order of their first stops.
+fn model_names(village: Village, zone_of: [Size]) -> List<Text> {
+  places = village.placing?.places else []
+  taken = places.filter_map(place => place.zone).map(name => name.replace("１", "1"))
+  var numbers = List.filled_by(20, at => "{at + 1}").filter(number => not taken.has(number))
+  List.filled_by(Set.of(zone_of).size, zone => {
+    for stop, place in places {
+      if zone_of[stop] == zone and place.zone is some(name) { return name }
+    }
+
+    numbers.remove(0)
+  })
+}
+
 // Returns each stop's zone, counted from 0.
 fn expect_zones_file(village: Village, limit: Int) -> List<Size> {
   rows = rows_of("plan/zones.csv")
   expect rows[0] == ["stop", "zone"] and rows[1..].map(row => row[0]) == village.stops
-  zone_of = rows[1..].map(row => Size((row[1].to_int() else panic("{row} has no zone")) - 1))
-  in_order = Set.of(zone_of).keys()
-  expect in_order.size <= limit and in_order == List.filled_by(in_order.size, zone => Size(zone))
+  in_order = Set.of(zones_written()).keys()
+  zone_of = zones_written().map(name => Size(in_order.find(name) else panic("it's there")))
+  expect in_order.size <= limit and in_order == model_names(village, zone_of)
+  expect samples.model_obeys(village, zone_of)
   zone_of
 }
 
@@ -527,9 +542,9 @@ fn expect_prices_file(village: Village, zone_of: [Size]) {
   count = Set.of(zone_of).size
   var rows = List.filled(count + 1, List.filled(count + 1, Text("")))
   rows[0][0] = "zone"
-  for zone in 1..=count {
-    rows[0][zone] = "{zone}"
-    rows[zone][0] = "{zone}"
+  for zone, name in model_names(village, zone_of) {
+    rows[0][zone + 1] = name
+    rows[zone + 1][0] = name
   }
 
   for journey in village.journeys {
@@ -565,7 +580,13 @@ fn expect_summary(summary: Str, village: Village, zone_of: [Size]) {
   journeys = village.journeys
   before = journeys.sum(journey => journey.trips * journey.fare)
   after = journeys.sum(journey => journey.trips * model_fare(village, zone_of, journey))
-  lines = summary.lines()
+  var lines = summary.lines(), kept = "protected fares"
+  if village.placing is some(asked) {
+    count = asked.places.count(place => place.zone is not none or place.hamlet is not none)
+    expect lines.remove(3) == "Placed stops:       {count} kept"
+    kept = "placed stops and protected fares"
+  }
+
   expect lines[0].starts_with("{village.stops.size} stops in ")
   expect lines[0].ends_with(" became {Set.of(zone_of).size.with_noun("zone", "zones")}.")
   expect lines[1] == "Cheaper journeys:   {model_cuts(village, zone_of).size} of {journeys.size}"
@@ -573,7 +594,7 @@ fn expect_summary(summary: Str, village: Village, zone_of: [Size]) {
   expect lines[3]
     == "Yearly cost:        ¥{(before - after).with_commas()} "
       + "(income goes from ¥{before.with_commas()} to ¥{after.with_commas()})"
-  expect lines[4] == "No other choice of zones keeps the protected fares and loses less."
+  expect lines[4] == "No other choice of zones keeps the {kept} and loses less."
 
   uneven_count = model_cuts(village, each_stop_alone(village)).size
   expect lines.size == if uneven_count == 0 { 5 } else { 6 }
@@ -591,13 +612,51 @@ fn refused_journeys(village: Village, zone_of: [Size]) -> List<Text> {
 fn expect_refusal(message: Str, village: Village, limit: Int) {
   lines = message.lines().map(line => copy line)
   uneven = refused_journeys(village, each_stop_alone(village))
-  if uneven.is_empty() {
-    expect lines[1].starts_with("It can't be done without more zones.")
-    expect samples.all_zonings(village.stops.size, limit)
-      .any(zone_of => refused_journeys(village, zone_of) == lines[2..])
-  } else {
+  finest = samples.allowed_zonings(village, village.stops.size)
+      .max_by(zone_of => Set.of(zone_of).size)
+    else panic("the placed stops can be kept")
+  forced = refused_journeys(village, finest)
+  if not uneven.is_empty() {
     expect lines[1].ends_with("the way back is cheaper:") and lines[2..] == uneven
+  } else if not forced.is_empty() {
+    expect lines[1].starts_with("The placed stops are the cause.") and lines[2..] == forced
+  } else {
+    expect lines[1].starts_with("It can't be done without more zones.")
+    expect samples.allowed_zonings(village, limit)
+      .any(zone_of => refused_journeys(village, zone_of) == lines[2..])
   }
+}
+
+// Any plan's zones.csv also has to give the same files again.
+fn expect_the_models_answer(village: Village, limit: Int, seed: Int) {
+  typed = type_in(village, seed)
+  with_tool(() => {
+    write_file("fares", typed.fares)
+    write_file("trips", typed.ridership)
+    write_file("kept", typed.protected)
+    inputs = "fares --ridership trips --protected kept --zones {limit}"
+    ran = if village.placing is some(asked) {
+      write_file("placed", typed_files.placed_list(asked, seed))
+      run_command("{inputs} --placed placed --out plan")
+    } else {
+      run_command("{inputs} --out plan")
+    }
+
+    if model_least_loss(village, limit) is some(least) {
+      expect ran.exit_code == 0 and ran.stderr == ""
+      zone_of = expect_zones_file(village, limit)
+      expect model_loss(village, zone_of) == least
+      expect_prices_file(village, zone_of)
+      expect_changes_file(village, zone_of)
+      expect_summary(ran.stdout, village, zone_of)
+      expect run_command("{inputs} --placed plan/zones.csv --out again").exit_code == 0
+      expect_the_same_files("plan", "again")
+    } else {
+      expect ran.exit_code == 1 and ran.stdout == ""
+      expect_refusal(ran.stderr, village, limit)
+      expect not was_anything_written()
+    }
+  })
 }
 
 type FewZones = Int where 1 <= it <= 4
@@ -608,24 +667,33 @@ test "however a village is typed in, the files and the summary are the model's" 
   seed: Int,
 ) with scenarios {
   set_time_limit(120s)
-  village = typable_village(size, seed)
-  typed = type_in(village, seed)
+  expect_the_models_answer(typable_village(size, seed), limit, seed)
+}
+
+test "however its placed stops are typed in, the answer is the model's" (
+  size: FewStops,
+  limit: FewZones,
+  seed: Int,
+) with scenarios {
+  set_time_limit(120s)
+  village = samples.with_placed_stops(typable_village(size, seed), limit, seed)
+  expect_the_models_answer(village, limit, seed)
+}
+
+test "whatever a stop and a zone are called, zones.csv reads back" (stop: List<u8>, zone: List<u8>)
+    with scenarios {
+  pieces = ["'", "=", "＝", "-", "+", "@", ",", ";", "\"\"", "\n", "\r", "\t", " ", "1", "０", "a"]
+  (typed_stop, typed_zone) = (
+    stop.first_items(5).map(at => pieces[at % 16]).join(""),
+    zone.first_items(5).map(at => pieces[at % 16]).join(""),
+  )
   with_tool(() => {
-    write_file("fares", typed.fares)
-    write_file("trips", typed.ridership)
-    write_file("kept", typed.protected)
-    ran = run_command("fares --ridership trips --protected kept --zones {limit} --out plan")
-    if model_least_loss(village, limit) is some(least) {
-      expect ran.exit_code == 0 and ran.stderr == ""
-      zone_of = expect_zones_file(village, limit)
-      expect model_loss(village, zone_of) == least
-      expect_prices_file(village, zone_of)
-      expect_changes_file(village, zone_of)
-      expect_summary(ran.stdout, village, zone_of)
-    } else {
-      expect ran.exit_code == 1 and ran.stdout == ""
-      expect_refusal(ran.stderr, village, limit)
-      expect not was_anything_written()
-    }
+    write_file("fares", ",Hall,Farm,\"{typed_stop}x\"\nHall,,100,200\nFarm,,,300\n")
+    write_file("trips", "from,to,trips\n")
+    write_file("placed", "stop,zone\nFarm,\"{typed_zone}\"\n")
+    inputs = "fares --ridership trips --zones 3"
+    expect run_command("{inputs} --placed placed --out plan").exit_code == 0
+    expect run_command("{inputs} --placed plan/zones.csv --out again").exit_code == 0
+    expect_the_same_files("plan", "again")
   })
 }

@@ -1,6 +1,7 @@
-// Types a village into the three CSV files, in the many ways that README.md allows. It calls none
+// Types a village into its CSV files, in the many ways that README.md allows. It calls none
 // of the program's code.
 import random
+import ./placing { Placing }
 import ./samples { random_village }
 import ./village { Journey, Village }
 
@@ -197,4 +198,31 @@ fn protected_list(village: Village, edit rng: random.Rng) -> Text {
   }
 
   list_text(["From", "to", "reason"], rows, edit rng)
+}
+
+// A name may have the ' that zones.csv would give it, and needs it if it begins with one.
+fn guarded(name: Str, edit rng: random.Rng) -> Text {
+  if name.starts_with("'") or (name.starts_with("=") and rng.chance(0.5)) {
+    "'{name}"
+  } else {
+    name
+  }
+}
+
+// A stop that asks for nothing may have no row, and a column that nobody uses may be left out.
+pub fn placed_list(asked: Placing, seed: Int) -> Text {
+  var rng = random.new(seed), rows = List<List<Text>>()
+  has_zones = asked.places.any(place => place.zone is not none) or rng.chance(0.5)
+  for stop, place in asked.places {
+    if place.zone is none and place.hamlet is none and rng.chance(0.5) { continue }
+    hamlet = place.hamlet else ""
+    rows.push([
+      guarded(typed_name(stop, edit rng), edit rng),
+      guarded(place.zone else "", edit rng),
+      guarded(one_of([hamlet, hamlet.upper_ascii()], edit rng), edit rng),
+      "council",
+    ])
+  }
+
+  list_text(["Stop", if has_zones { "zone" } else { "note" }, "hamlet", "why"], rows, edit rng)
 }

@@ -33,10 +33,12 @@ write_village() {
   printf 'from,to\n停1,停299\n停19,停280\n' > protected.csv
 }
 
+# Takes a pattern for the zones' names.
 check_files() {
-  awk -F, '
+  awk -F, -v allowed="$1" '
     function fail(message) { print message; exit 1 }
     { sub(/\r$/, "") }
+    FNR == 1 && FILENAME == "plan/prices.csv" { for (i = 2; i <= NF; i++) name_at[i] = $i; zones = NF - 1 }
     FNR == 1 { if (FILENAME == "fares.csv") for (i = 2; i <= NF; i++) stop[i] = $i; next }
     FILENAME == "fares.csv" {
       for (i = 2; i <= NF; i++) {
@@ -48,16 +50,17 @@ check_files() {
     FILENAME == "ridership.csv" { trips[$1, $2] += $3 }
     FILENAME == "protected.csv" { protected[$1, $2] = 1 }
     FILENAME == "plan/zones.csv" { zone[$1] = $2; zone_rows[$1]++ }
-    FILENAME == "plan/prices.csv" { for (i = 2; i <= NF; i++) if ($i != "") price[$1, i - 1] = $i }
+    FILENAME == "plan/prices.csv" { for (i = 2; i <= NF; i++) if ($i != "") price[$1, name_at[i]] = $i }
     FILENAME == "plan/changes.csv" {
       listed[$1, $2] = $3 " " $4 " " $5 " " $6
       if (change_rows++ && $6 + 0 > last_cost) fail("the costliest changes are not first")
       last_cost = $6 + 0
     }
     END {
+      if (zones > 8) fail("there are too many zones")
       for (i in stop) {
         name = stop[i]
-        if (zone_rows[name] != 1 || zone[name] !~ /^[1-8]$/) fail(name " has no single zone")
+        if (zone_rows[name] != 1 || zone[name] !~ "^(" allowed ")$") fail(name " has no single zone")
       }
 
       for (journey in old) {
@@ -96,6 +99,32 @@ for untidy in 0 1; do
   write_village $untidy
   "$PROGRAM" fares.csv --ridership ridership.csv --protected protected.csv --zones 8 --out plan \
     > summary
-  check_files
+  check_files '[1-8]'
   rm -r plan
 done
+
+# The northern 200 stops are in hamlets of 2 by 2, and two of those and one other stop have a zone.
+awk 'BEGIN {
+  print "stop,zone,hamlet"
+  for (a = 0; a < 200; a++) {
+    zone = a == 4 ? "West" : a == 176 ? "East" : ""
+    print "停" a "," zone ",H" int(a % 20 / 2) "-" int(a / 40)
+  }
+  print "停290,South,"
+}' > placed.csv
+inputs="fares.csv --ridership ridership.csv --protected protected.csv --zones 8"
+"$PROGRAM" $inputs --placed placed.csv --out plan > summary
+check_files '[1-5]|West|East|South'
+grep -qx "Placed stops: *201 kept" summary
+awk -F, '
+  { sub(/\r$/, "") }
+  FNR == 1 { next }
+  FILENAME == "plan/zones.csv" { zone[$1] = $2; next }
+  $2 != "" && zone[$1] != $2 { print $1 " is not in its zone"; exit 1 }
+  $3 in hamlet_zone && hamlet_zone[$3] != zone[$1] { print $3 " is split"; exit 1 }
+  $3 != "" { hamlet_zone[$3] = zone[$1] }
+' plan/zones.csv placed.csv
+
+"$PROGRAM" $inputs --placed plan/zones.csv --out again > summary
+diff -r plan again
+grep -q "^No other choice of zones keeps the placed stops" summary
