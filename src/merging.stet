@@ -61,8 +61,10 @@ pub fn merge_groups(groups: Grid, limit: ZoneLimit) -> List<Zone> {
     invariant every group in live { group < group_count }
     invariant every zone in zone_of { live.has(zone) }
     invariant every merge in merges {
-      merge.a != merge.b and live.has(merge.a) and live.has(merge.b)
+      merge.a != merge.b and live.has(merge.a) and live.has(merge.b) and merge.b >= groups.pinned
     }
+
+    invariant keeps_pins(zone_of, groups.pinned)
 
     cheapest = merges.min_by(merge => merge.loss_outside.plus(loss_inside(grid, merge.a, merge.b)))
       else panic("two groups are left")
@@ -145,10 +147,32 @@ pub fn numbered_in_order(zone_of: [Zone]) -> List<Zone> {
     if every zone in zone_of { used.has(zone) } { is_zoning(result, zone_of.size, used.size) }
   }
 
+  // The same stops share a zone as before, and the pinned ones keep their numbers.
+  claim every a in 0..zone_of.size {
+    every b in 0..zone_of.size { (result[a] == result[b]) == (zone_of[a] == zone_of[b]) }
+  }
+
+  claim every pinned: Size {
+    if keeps_pins(zone_of, pinned) { keeps_pins(result, pinned) }
+  }
+
   var numbers = Map<Zone, Zone>(), renumbered = List<Zone>()
   for at, zone in zone_of {
     invariant every seen, number in numbers { zone_of.has(seen) and number < numbers.size }
     invariant is_zoning(renumbered, at, numbers.size)
+    invariant every done in 0..at { numbers.get(zone_of[done]) == renumbered[done] }
+    invariant every a, first in numbers {
+      every b, second in numbers { a == b or first != second }
+    }
+
+    invariant every pinned: Size {
+      if keeps_pins(zone_of, pinned) {
+        keeps_pins(renumbered, min(at, pinned))
+          and if at <= pinned {
+            numbers.size == at and every seen, _ in numbers { seen < at }
+          }
+      }
+    }
 
     next = numbers.size
     renumbered.push(numbers.get_or_insert(zone, next))

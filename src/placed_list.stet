@@ -25,6 +25,17 @@ pub fn read(bytes: [u8], fares: FareTable, limit: ZoneLimit) -> Placing {
   var places = List.filled(fares.stops.size, Place {}), listed = Set<Stop>()
   var zones = Spellings(), hamlets = Spellings()
   for row in list.rows {
+    invariant places.size == fares.stops.size, zones.size <= limit
+    invariant every known in places {
+      if known.zone is some(name) {
+        any _, spelling in zones { spelling == name }
+      }
+    }
+
+    invariant every a in places {
+      every b in places { a.agrees_with(b) }
+    }
+
     place = Place {
       zone: name_in(row, zone_column, edit zones),
       hamlet: name_in(row, hamlet_column, edit hamlets),
@@ -46,12 +57,22 @@ pub fn read(bytes: [u8], fares: FareTable, limit: ZoneLimit) -> Placing {
 
 // Returns none for a blank cell, or if there's no such column.
 fn name_in(row: Row, at: Size?, edit spellings: Spellings) -> Text? {
+  claim if result is some(name) {
+    any _, spelling in spellings { spelling == name }
+  } else {
+    spellings.size == (old spellings).size
+  }
+
+  claim every key, spelling in old spellings { spellings.get(key) == spelling }
+
   name = csv.unescape_formula(row.cell(try at))
   if name.is_empty() { return none }
   spellings.get_or_insert(sheet.name_key(name), name)
 }
 
 fn check_hamlet(place: Place, earlier: [Place], row: Row) {
+  claim succeeds == every other in earlier { place.agrees_with(other) }
+
   Place { zone: some(zone), hamlet: some(hamlet) } = place else return
   for other in earlier {
     if other.hamlet == hamlet and other.zone is some(first) and first != zone {

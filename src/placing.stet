@@ -1,5 +1,5 @@
 // What the office asks of the zones: which stops are in a named zone, and which make up a hamlet.
-import ./plan { Zone }
+import ./plan { Zone, is_zoning }
 import ./village { Stop }
 
 // What one stop's own row asks for. A name is always spelled as it first was, so `==` compares it.
@@ -17,14 +17,16 @@ pub spec fn Placing.is_for(self, stop_count: Int, limit: Int) -> Bool {
       if place.zone is some(name) { @zone_names.has(name) }
     })
     and every a in @places {
-      every b in @places {
-        if a.is_in_hamlet_of(b) and a.zone is not none and b.zone is not none { a.zone == b.zone }
-      }
+      every b in @places { a.agrees_with(b) }
     }
 }
 
 spec fn Place.is_in_hamlet_of(self, other: Place) -> Bool {
   @hamlet is not none and @hamlet == other.hamlet
+}
+
+pub spec fn Place.agrees_with(self, other: Place) -> Bool {
+  @zone is none or other.zone is none or @zone == other.zone or not @is_in_hamlet_of(other)
 }
 
 // Whether each hamlet is whole, and stops with named zones share one just when the name is the
@@ -59,7 +61,23 @@ type Block = zone(Text) | hamlet(Text) | alone(Stop)
 // The first `pinned` blocks are named zones, which can't share a zone with each other.
 pub data Blocks { of_stop: List<Size>, count: Size, pinned: Size }
 
+pub spec fn Blocks.is_for(self, stop_count: Int) -> Bool {
+  is_zoning(@of_stop, stop_count, @count) and @pinned <= @count
+}
+
+// Whether `zone_of` keeps each block whole, and no two pinned blocks share a zone.
+pub spec fn Blocks.are_kept_by(self, zone_of: [Zone]) -> Bool {
+  zone_of.size == @of_stop.size and every a, first in @of_stop {
+    every b, second in @of_stop {
+      (if first == second { zone_of[a] == zone_of[b] })
+        and if first != second and first < @pinned and second < @pinned { zone_of[a] != zone_of[b] }
+    }
+  }
+}
+
 fn Placing.block(self, stop: Stop) -> Block {
+  proved require stop < @places.size
+
   place = @places[stop]
   if place.zone is some(name) { return :zone(name) }
   hamlet = place.hamlet else return :alone(stop)
@@ -71,6 +89,14 @@ fn Placing.block(self, stop: Stop) -> Block {
 }
 
 pub fn Placing.blocks(self) -> Blocks {
+  proved require @is_for(@places.size, @zone_names.size)
+  claim result.is_for(@places.size), result.pinned <= @zone_names.size
+  claim every zone_of: List<Zone> {
+    if result.are_kept_by(zone_of) { @allows(zone_of) }
+  }
+
+  claim @forces(result.of_stop)
+
   // A single name has no other to stay apart from, so it needn't change how the search goes.
   var blocks = List<Block>()
   if @zone_names.size > 1 { blocks = @zone_names.map(name => Block.zone(name)) }
@@ -78,6 +104,14 @@ pub fn Placing.blocks(self) -> Blocks {
 
   var of_stop = List<Size>()
   for stop in 0..@places.size {
+    invariant is_zoning(of_stop, stop, blocks.size), pinned <= blocks.size
+    invariant every done, number in of_stop { blocks[number] == @block(done) }
+    invariant every number in of_stop {
+      every earlier in 0..number { blocks[earlier] != blocks[number] }
+    }
+
+    invariant every at in 0..pinned { blocks[at] == :zone(@zone_names[at]) }
+
     block = @block(stop)
     number = blocks.find(block) else blocks.size
     if number == blocks.size { blocks.push(block) }

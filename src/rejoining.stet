@@ -22,6 +22,8 @@ pub fn rejoin(places: Grid, start: Layout, pairs: [Pair], max_steps: Int) -> Lis
   // The places in a set stay in one zone from now on.
   var zone_of = start.finished_zones(), set_of = List.filled_by(places.size, place => Size(place))
   for pair in pairs {
+    invariant set_of.size == places.size, keeps_pins(set_of, places.pinned)
+
     if zone_of[pair.0] == zone_of[pair.1] and can_join(places, set_of, pair) {
       set_of = joined(set_of, pair)
     }
@@ -38,6 +40,10 @@ pub fn rejoin(places: Grid, start: Layout, pairs: [Pair], max_steps: Int) -> Lis
   parted.truncate(max(max_steps, 0) / (places.size * places.size))
   var least = start.loss
   for pair in parted {
+    invariant set_of.size == places.size, keeps_pins(set_of, places.pinned)
+    invariant is_zoning(zone_of, places.size, start.zone_count()),
+      keeps_pins(zone_of, places.pinned)
+
     if not can_join(places, set_of, pair) { continue }
     sets = joined(set_of, pair)
     moved = List.filled_by(
@@ -63,6 +69,12 @@ fn can_join(places: Grid, set_of: [Size], pair: Pair) -> Bool {
 }
 
 fn joined(set_of: [Size], pair: Pair) -> List<Size> {
+  proved require pair.0 < set_of.size, pair.1 < set_of.size
+  claim result.size == set_of.size
+  claim every pinned: Size {
+    if keeps_pins(set_of, pinned) and set_of[pair.0] >= pinned { keeps_pins(result, pinned) }
+  }
+
   merging.numbered_in_order(set_of.map(set => if set == set_of[pair.0] {
     set_of[pair.1]
   } else {
@@ -78,6 +90,10 @@ fn search_sets(
   zone_count: Size,
   max_steps: Int,
 ) -> (List<Zone>, Loss) {
+  proved require set_of.size == places.size, keeps_pins(set_of, places.pinned)
+  proved require is_zoning(zone_of, places.size, zone_count), keeps_pins(zone_of, places.pinned)
+  claim is_zoning(result.0, places.size, zone_count), keeps_pins(result.0, places.pinned)
+
   sets = places.between_sets(set_of.map(set => some(set)), count_zones(set_of), places.pinned)
   firsts = List.filled_by(sets.size, set => set_of.find(set) else panic("no set is empty"))
   start = Layout.new(sets, firsts.map(place => some(zone_of[place])), zone_count)

@@ -18,24 +18,47 @@ fn spreadsheet(header: [Text], fill: fn(edit csv.Writer)) -> Text {
 
 // A zone with no name gets the next number that isn't one of the names.
 fn zone_names(village: Village, plan: Plan) -> List<Text> {
+  proved require village.allows(plan.zone_of)
+
+  // Each stop that was given a named zone is in a zone of that name.
+  claim if village.placing is some(asked) {
+    every stop, place in asked.places {
+      if place.zone is some(name) { result[plan.zone_of[stop]] == name }
+    }
+  }
+
   var given = List<Text?>.filled(plan.zone_count(), none), taken = Set<Text>()
   if village.placing is some(asked) {
     for stop, place in asked.places {
+      invariant given.size == plan.zone_count()
+      invariant every done in 0..stop {
+        asked.places[done].zone is none or given[plan.zone_of[done]] == asked.places[done].zone
+      }
+
       name = place.zone else continue
       given[plan.zone_of[stop]] = name
       _ = taken.add(sheet.name_key(name))
     }
   }
 
-  var number = 0
-  given.map(name => name else {
-    number += 1
-    while taken.has("{number}") { number += 1 }
-    "{number}"
-  })
+  var names = List<Text>(), number = 0
+  for at, name in given {
+    invariant names.size == at
+    invariant every done in 0..at { given[done] is none or given[done] == names[done] }
+
+    names.push(name else {
+      number += 1
+      while taken.has("{number}") { number += 1 }
+      "{number}"
+    })
+  }
+
+  names
 }
 
 pub fn zones_file(village: Village, plan: Plan) -> Text {
+  proved require village.allows(plan.zone_of)
+
   names = zone_names(village, plan)
   spreadsheet(["stop", "zone"], (edit writer) => {
     for stop, name in village.stops { writer.write_row([name, names[plan.zone_of[stop]]]) }
@@ -43,6 +66,8 @@ pub fn zones_file(village: Village, plan: Plan) -> Text {
 }
 
 pub fn prices_file(village: Village, plan: Plan) -> Text {
+  proved require village.allows(plan.zone_of)
+
   names = zone_names(village, plan)
   var header: List<Text> = ["zone"]
   header.extend(names)

@@ -143,6 +143,13 @@ fn count_uneven(village: Village) -> Size {
 
 // Fails if a protected fare would be cut even with a zone for each block.
 fn check_blocks(village: Village, blocks: Blocks) {
+  proved require village.is_well_formed(), blocks.is_for(village.stops.size)
+  claim if fails refusal {
+    refusal.obstacle is :placed_stops
+      and refusal.changes.size > 0
+      and are_in_the_way(refusal.changes, village.journeys, blocks.of_stop)
+  }
+
   _ = Plan.fit(village, blocks.of_stop, blocks.count) catch unfit {
     fail Refusal { obstacle: :placed_stops, changes: unfit.changes }
   }
@@ -156,6 +163,10 @@ fn choose_for_blocks(
   limit: ZoneLimit,
   max_steps: Int,
 ) -> (List<Zone>, Bool) {
+  proved require stops.size > 0, group_of.size == stops.size
+  proved require blocks.is_for(stops.size), blocks.pinned <= limit
+  claim is_zoning(result.0, stops.size, limit), blocks.are_kept_by(result.0)
+
   var places =
     stops.between_sets(blocks.of_stop.map(block => some(block)), blocks.count, blocks.pinned)
 
@@ -176,6 +187,9 @@ fn choose_for_blocks(
 
 // The blocks of each two stops that match.
 fn matching_pairs(group_of: [Zone], blocks: Blocks) -> List<rejoining.Pair> {
+  proved require blocks.is_for(group_of.size)
+  claim every pair in result { pair.0 < blocks.count and pair.1 < blocks.count }
+
   var pairs = List<rejoining.Pair>()
   for a, group in group_of {
     for b, other in group_of {
