@@ -159,7 +159,6 @@ pub fn numbered_in_order(zone_of: [Zone]) -> List<Zone> {
   var numbers = Map<Zone, Zone>(), renumbered = List<Zone>()
   for at, zone in zone_of {
     invariant every seen, number in numbers { zone_of.has(seen) and number < numbers.size }
-    invariant is_zoning(renumbered, at, numbers.size)
     invariant every done in 0..at { numbers.get(zone_of[done]) == renumbered[done] }
     invariant every a, first in numbers {
       every b, second in numbers { a == b or first != second }

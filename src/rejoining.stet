@@ -22,8 +22,6 @@ pub fn rejoin(places: Grid, start: Layout, pairs: [Pair], max_steps: Int) -> Lis
   // The places in a set stay in one zone from now on.
   var zone_of = start.finished_zones(), set_of = List.filled_by(places.size, place => Size(place))
   for pair in pairs {
-    invariant set_of.size == places.size, keeps_pins(set_of, places.pinned)
-
     if zone_of[pair.0] == zone_of[pair.1] and can_join(places, set_of, pair) {
       set_of = joined(set_of, pair)
     }

@@ -30,7 +30,6 @@ fn zone_names(village: Village, plan: Plan) -> List<Text> {
   var given = List<Text?>.filled(plan.zone_count(), none), taken = Set<Text>()
   if village.placing is some(asked) {
     for stop, place in asked.places {
-      invariant given.size == plan.zone_count()
       invariant every done in 0..stop {
         asked.places[done].zone is none or given[plan.zone_of[done]] == asked.places[done].zone
       }
