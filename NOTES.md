@@ -61,7 +61,8 @@ None.
   written as the top of the fare table spells them, with a ' before one that a spreadsheet would run
   as a formula.
 - `--placed` takes that ' off again, so `'=A` and `=A` are one zone, hamlet or stop. If a village has
-  both as stops, the one called `'=A` has to be written `''=A`, as zones.csv has it.
+  both as stops, the one called `'=A` has to be written `''=A`, as zones.csv has it. A zone that's
+  typed as `'01`, in the way of spreadsheets, is called `01`.
 - `--out` is refused if it's `.` or a link, or if the folder above it doesn't exist. An empty folder is
   replaced by a new one of the same name.
 - A fare may be at most ¥1,000,000,000, and a year's trips may add up to at most 1,000,000,000, so that

@@ -1,6 +1,7 @@
 // Reads the file that puts stops in named zones and hamlets. It may be an earlier plan's zones.csv,
 // so the ' that guards a name against being run as a formula is taken off again.
 import csv
+import unicode
 import ./fare_table { FareTable }
 import ./placing { Place, Placing }
 import ./plan { ZoneLimit }
@@ -65,7 +66,7 @@ fn name_in(row: Row, at: Size?, edit spellings: Spellings) -> Text? {
 
   claim every key, spelling in old spellings { spellings.get(key) == spelling }
 
-  name = csv.unescape_formula(row.cell(try at))
+  name = copy unicode.trim(csv.unescape_formula(row.cell(try at)))
   if name.is_empty() { return none }
   spellings.get_or_insert(sheet.name_key(name), name)
 }

@@ -27,6 +27,10 @@ test "a name is the same with or without its guard against formulas" {
   expect placed.places.map(place => place.zone) == [none, none, "=Top", none, "=Top"]
 }
 
+test "a name has no spaces around it once its guard is off, so zones.csv reads back the same" {
+  expect read_text("stop,zone\nHall,' 1").zone_names == ["1"]
+}
+
 test "each mistake is named, with its line" {
   expect problem_in("zone,hamlet") == `1: no column is called "stop"`
   expect problem_in("stop,zones") == `1: no column is called "zone" or "hamlet"`
