@@ -10,7 +10,8 @@ None.
 4. A protected journey keeps its exact fare, or the command says that it couldn't fit it.
 5. Every journey whose price changes is listed once, with what that costs the village in a year. Those
    costs add up to the summary's, which is the old income less the new.
-6. No price between two zones is lower than rule 1 makes it.
+6. No price is a whole step or more below the lowest old fare between its zones. Without `--step`, the
+   step is ¥1.
 7. The zones, prices and changes in a folder are from one run, and no file of the village's is
    overwritten.
 8. A refusal names at least one journey. Each is protected and would be cut, for the reason given.
@@ -24,6 +25,9 @@ None.
 13. Any plan's own zones.csv, given back unedited as `--placed` with the same other inputs, gives the
     same three files.
 14. Protected fares never give way to the placed stops, nor the placed stops to them.
+15. With `--step`, every price in prices.csv is a multiple of the step. So by rule 4, a protected fare
+    that isn't a multiple is refused with exit code 1. It's neither rounded nor kept as an odd price.
+16. Rounding never makes a ride free. A step above the lowest fare over ¥0 is a mistake, with exit code 2.
 
 ## Other rules that a user would notice
 - The app has one price for both ways. Where the old table differs by direction, the dearer way is cut
@@ -41,7 +45,15 @@ None.
   hamlets and named zones too, which match if sharing a zone would cut no further fare.
 - A named zone is called by its name, as first spelled in `--placed`. The others are numbered from 1, in
   the order of their first stops in the fare table, skipping any number that matches a name, as １ does.
-- A refusal blames a cheaper way back first, then the placed stops, and only then the number of zones.
+- A refusal blames a cheaper way back first, then the price step, then the placed stops, and only then
+  the number of zones. The first goes by the fares as typed, and shows the way back's own fare. The others
+  show the rounded prices.
+- With `--step`, stops, hamlets and named zones match by their rounded fares.
+- A step that's too large is reported after any mistake in the files, and before any refusal. Every
+  journey counts, even one with no riders or a free way back, and the message names the first of the
+  cheapest, in the order of the stops along the top. If every ride is free, any step will do.
+- The step is typed in plain digits, as `--zones` is. `--step 1` changes no price, but is still shown in
+  the summary.
 - With `--placed`, a plan is certain if the file and `--zones` leave only one choice, however large the
   village is.
 - The summary counts groups by fares alone, and as placed only the stops whose own row has a zone or a
