@@ -1,5 +1,5 @@
 // Measures what the village gives up when journeys have to share one price.
-import ./village { Journey, Stop, Village, Yen, max_fare }
+import ./village { Journey, PriceStep, Stop, Village, Yen, max_fare }
 
 // Yen, added up in three ways. One loss is less than another by the first field that differs.
 pub data Loss {
@@ -26,7 +26,7 @@ fn Loss.times(self, factor: Int) -> Loss {
   Loss { protected: @protected * factor, income: @income * factor, fares: @fares * factor }
 }
 
-// Journeys that share a price, which is the lowest of their fares. The default has no journeys.
+// Journeys that share a price, which is the lowest of their rounded fares. The default has none.
 pub type Bundle {
   price: Yen = max_fare,
   loss_per_yen: Loss = no_loss,
@@ -54,9 +54,10 @@ pub fn Bundle.loss_of_joining(self, other: Bundle) -> Loss {
   }
 }
 
-// Cutting a journey to the fare of the way back doesn't count as a loss, since every plan does it.
-fn Bundle.add_direction(edit self, journey: Journey) {
-  @price = min(@price, journey.fare)
+// Rounding a fare, or cutting it to that of the way back, doesn't count as a loss, since every plan
+// does it.
+fn Bundle.add_direction(edit self, journey: Journey, step: PriceStep) {
+  @price = min(@price, journey.rounded_fare(step))
   @loss_per_yen = @loss_per_yen.plus(Loss {
     protected: Int(journey.is_protected),
     income: journey.trips,
@@ -83,7 +84,7 @@ pub fn Grid.of_stops(village: Village) -> Grid {
   var grid = Grid.empty(village.stops.size)
   for journey in village.journeys {
     var bundle = grid.at(journey.from, journey.to)
-    bundle.add_direction(journey)
+    bundle.add_direction(journey, village.price_step())
     grid.set(journey.from, journey.to, bundle)
   }
 

@@ -17,17 +17,27 @@ fn merged(zone_of: [Size], kept: Size, gone: Size) -> List<Size> {
   zone_of.map(zone => if zone == gone { kept } else { zone })
 }
 
-test "two stops are grouped just when that changes no fare" (size: SomeStops, seed: Int) {
-  village = random_village(size, seed)
+fn expect_the_models_groups(village: Village) {
   alone = each_stop_alone(village)
   group_of = matching_groups(Grid.of_stops(village))
   expect model_loss(village, group_of) == model_loss(village, alone)
-  for a in 0..size {
+  for a in alone {
     for b in 0..a {
       is_free = model_loss(village, merged(alone, a, b)) == model_loss(village, alone)
       expect (group_of[a] == group_of[b]) == is_free
     }
   }
+}
+
+test "two stops are grouped just when that changes no fare" (size: SomeStops, seed: Int) {
+  expect_the_models_groups(random_village(size, seed))
+}
+
+test "with a step, they're grouped just when that changes no rounded fare" (
+  size: SomeStops,
+  seed: Int,
+) {
+  expect_the_models_groups(samples.with_price_step(random_village(size, seed), seed))
 }
 
 fn model_merge(village: Village, zone_of: [Size], limit: Int) -> List<Size> {

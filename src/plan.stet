@@ -1,6 +1,6 @@
 // Turns a choice of zones into prices. The promises to passengers are proved here for any choice,
 // so the search that makes the choice can't break them.
-import ./village { Journey, Stop, Village, Yen }
+import ./village { Journey, PriceStep, Stop, Village, Yen }
 
 // Zones count from 0 here, and from 1 in what people read.
 pub type Zone = Size
@@ -51,31 +51,32 @@ pub fn Plan.zone_count(self) -> Size {
   count_zones(@zone_of)
 }
 
-// Whether one yen more on any price would overcharge somebody.
-pub spec fn Plan.has_highest_prices(self, journeys: [Journey]) -> Bool {
+// Whether every price is a multiple of the step, and one step more would overcharge somebody.
+pub spec fn Plan.has_highest_prices(self, journeys: [Journey], step: PriceStep) -> Bool {
   every pair, price in @prices {
-    any journey in journeys {
+    price % step == 0 and any journey in journeys {
       max(journey.from, journey.to) < @zone_of.size
         and zones_of(journey, @zone_of) == pair
-        and journey.fare == price
+        and price <= journey.fare < price + step
     }
   }
 }
 
-// Gives each pair of zones the lowest old fare between them.
-fn Plan.priced(journeys: [Journey], take zone_of: List<Zone>) -> Plan {
+// Gives each pair of zones the lowest old fare between them, rounded down to the step.
+pub fn Plan.priced(journeys: [Journey], take zone_of: List<Zone>, step: PriceStep) -> Plan {
   proved require every journey in journeys { max(journey.from, journey.to) < zone_of.size }
   claim result.zone_of == old zone_of
   claim every journey in journeys {
     result.charge(journey) is some(fare) and fare <= journey.fare
   }
 
-  claim result.has_highest_prices(journeys)
+  claim result.has_highest_prices(journeys, step)
 
   var prices = Map<ZonePair, Yen>()
   for journey in journeys {
     pair = zones_of(journey, zone_of)
-    prices[pair] = min(journey.fare, prices.get(pair) else journey.fare)
+    fare = journey.rounded_fare(step)
+    prices[pair] = min(fare, prices.get(pair) else fare)
   }
 
   Plan { zone_of, prices }
@@ -148,7 +149,7 @@ pub spec fn keeps_pins(zone_of: [Zone], pinned: Int) -> Bool {
 
 pub spec fn Plan.keeps_promises(self, village: Village, limit: ZoneLimit) -> Bool {
   is_zoning(@zone_of, village.stops.size, limit)
-    and @has_highest_prices(village.journeys)
+    and @has_highest_prices(village.journeys, village.price_step())
     and every journey in village.journeys {
       @charge(journey) is some(fare)
         and fare <= journey.fare
@@ -164,26 +165,30 @@ pub spec fn share_a_price(a: Journey, b: Journey, zone_of: [Zone]) -> Bool {
       or (zone_of[a.from] == zone_of[b.to] and zone_of[a.to] == zone_of[b.from]))
 }
 
-// Whether these zones would force the change: it's down to the lowest fare that shares its price.
-pub spec fn Change.is_forced(self, journeys: [Journey], zone_of: [Zone]) -> Bool {
-  journeys.has(@journey)
+// Whether these zones would force the change: it's down to the lowest fare that shares its price,
+// rounded to the step.
+pub spec fn Change.is_forced(self, village: Village, zone_of: [Zone]) -> Bool {
+  village.journeys.has(@journey)
     and @new_fare < @journey.fare
-    and (any other in journeys {
-      share_a_price(other, @journey, zone_of) and other.fare == @new_fare
+    and (any other in village.journeys {
+      share_a_price(other, @journey, zone_of)
+        and other.rounded_fare(village.price_step()) == @new_fare
     })
-    and every other in journeys {
+    and every other in village.journeys {
       not share_a_price(other, @journey, zone_of) or other.fare >= @new_fare
     }
 }
 
 // Whether `changes` has all the protected journeys that these zones would cut, and no others.
-pub spec fn are_in_the_way(changes: [Change], journeys: [Journey], zone_of: [Zone]) -> Bool {
+pub spec fn are_in_the_way(changes: [Change], village: Village, zone_of: [Zone]) -> Bool {
   (every change in changes {
-    change.journey.is_protected and change.is_forced(journeys, zone_of)
+    change.journey.is_protected and change.is_forced(village, zone_of)
   })
-    and every kept in journeys {
-      every other in journeys {
-        if kept.is_protected and other.fare < kept.fare and share_a_price(other, kept, zone_of) {
+    and every kept in village.journeys {
+      every other in village.journeys {
+        if kept.is_protected
+            and other.rounded_fare(village.price_step()) < kept.fare
+            and share_a_price(other, kept, zone_of) {
           any change in changes { change.journey == kept }
         }
       }
@@ -201,16 +206,17 @@ pub fn Plan.fit(village: Village, take zone_of: List<Zone>, limit: ZoneLimit) ->
   claim if fails {
     any kept in village.journeys {
       kept.is_protected and any cheaper in village.journeys {
-        cheaper.fare < kept.fare and zones_of(cheaper, old zone_of) == zones_of(kept, old zone_of)
+        cheaper.rounded_fare(village.price_step()) < kept.fare
+          and zones_of(cheaper, old zone_of) == zones_of(kept, old zone_of)
       }
     }
   }
 
   claim if fails unfit {
-    unfit.changes.size > 0 and are_in_the_way(unfit.changes, village.journeys, old zone_of)
+    unfit.changes.size > 0 and are_in_the_way(unfit.changes, village, old zone_of)
   }
 
-  plan = Plan.priced(village.journeys, zone_of)
+  plan = Plan.priced(village.journeys, zone_of, village.price_step())
   broken = plan.changes(village.journeys).filter(change => change.journey.is_protected)
   if not broken.is_empty() { fail Unfit { changes: broken } }
   plan

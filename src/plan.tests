@@ -32,3 +32,10 @@ test "zones that would change a protected fare are refused" {
   expect Plan.fit(village, [0, 0, 1], 2) fails Unfit { changes: [Change { new_fare: 300, .. }] }
   expect Plan.fit(village, [0, 1, 2], 3).changes(village.journeys).is_empty()
 }
+
+test "a price is rounded down to the step, and its changes go by the fares as typed" {
+  village = Village { ..village_with(to_clinic), asked_step: 200 }
+  plan = Plan.fit(village, [0, 0, 1], 2)
+  expect plan.price(0, 0) == 200 and plan.price(0, 1) == 200 and plan.price(1, 1) is none
+  expect plan.changes(village.journeys).map(change => change.yearly_cost()) == [12_000, 900]
+}

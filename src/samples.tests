@@ -81,6 +81,31 @@ pub fn with_placed_stops(village: Village, limit: Int, seed: Int) -> Village {
   Village { ..village, placing: Placing { places, zone_names } }
 }
 
+// Asks for a step, and adds a few yen to some paid fares. That's usually the same both ways, and
+// seldom on a protected journey, so that most of these villages still have a plan.
+pub fn with_price_step(village: Village, seed: Int) -> Village {
+  steps = [1, 30, 50, 100, 100, 100, 200, 500]
+  odd_yen = [0, 0, 1, 30, 50, 99]
+  var rng = random.new(seed +% 2), added = Map<(Int, Int), Int>()
+  for journey in village.journeys {
+    if journey.is_protected and rng.chance(0.8) { added[both_ways(journey)] = 0 }
+  }
+
+  var journeys = copy village.journeys
+  for edit journey in journeys {
+    usual = added.get_or_insert(both_ways(journey), odd_yen[rng.below(odd_yen.size)])
+    if journey.fare > 0 { journey.fare += usual + Int(rng.chance(0.03)) }
+  }
+
+  Village { ..village, journeys, asked_step: steps[rng.below(steps.size)] }
+}
+
+fn both_ways(journey: Journey) -> (Int, Int) {
+  (min(journey.from, journey.to), max(journey.from, journey.to))
+}
+
+pub fn without_step(village: Village) -> Village { Village { ..village, asked_step: none } }
+
 fn in_one_hamlet(a: Place, b: Place) -> Bool { a.hamlet is not none and a.hamlet == b.hamlet }
 
 pub fn model_obeys(village: Village, zone_of: [Size]) -> Bool {
@@ -98,7 +123,8 @@ pub fn model_obeys(village: Village, zone_of: [Size]) -> Bool {
   true
 }
 
-// The most that the app can charge for a journey without overcharging another between its zones.
+// The most whole steps that the app can charge for a journey without overcharging any between its
+// zones.
 pub fn model_fare(village: Village, zone_of: [Size], journey: Journey) -> Int {
   ends = (zone_of[journey.from], zone_of[journey.to])
   var fare: Int = journey.fare
@@ -107,7 +133,7 @@ pub fn model_fare(village: Village, zone_of: [Size], journey: Journey) -> Int {
     if (a, b) == ends or (b, a) == ends { fare = min(fare, other.fare) }
   }
 
-  fare
+  if village.asked_step is some(step) { fare / step * step } else { fare }
 }
 
 // The yen cut from protected fares, from a year's income and from all fares.

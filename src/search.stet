@@ -57,12 +57,12 @@ pub spec fn Refusal.is_true_of(self, village: Village, limit: ZoneLimit) -> Bool
     :placed_stops => protects_nothing_uneven(village)
       and village.placing is some(asked)
       and any finest: List<Zone> {
-        asked.forces(finest) and are_in_the_way(@changes, village.journeys, finest)
+        asked.forces(finest) and are_in_the_way(@changes, village, finest)
       }
     :too_few_zones | :none_found => protects_nothing_uneven(village) and any nearest: List<Zone> {
       is_zoning(nearest, village.stops.size, limit)
         and village.allows(nearest)
-        and are_in_the_way(@changes, village.journeys, nearest)
+        and are_in_the_way(@changes, village, nearest)
     }
   }
 }
@@ -124,12 +124,9 @@ fn count_uneven(village: Village) -> Size {
       and blames_ways_back(refusal.changes, village)
   }
 
-  // With a zone for each stop, only a cheaper way back can cut a fare.
+  // With a zone for each stop and no rounding, only a cheaper way back can cut a fare.
   alone = List.filled_by(village.stops.size, stop => Zone(stop))
-  plan = Plan.fit(village, alone, alone.size) catch unfit {
-    fail Refusal { obstacle: :cheaper_way_back, changes: unfit.changes }
-  }
-
+  plan = Plan.priced(village.journeys, alone, step: 1)
   prove every journey in village.journeys {
     plan.charge(journey) == journey.fare or village.is_uneven(journey)
   }
@@ -138,7 +135,10 @@ fn count_uneven(village: Village) -> Size {
     (plan.charge(journey) != journey.fare) == village.is_uneven(journey)
   }
 
-  plan.changes(village.journeys).size
+  uneven = plan.changes(village.journeys)
+  changes = uneven.filter(change => change.journey.is_protected)
+  if not changes.is_empty() { fail Refusal { obstacle: :cheaper_way_back, changes } }
+  uneven.size
 }
 
 // Fails if a protected fare would be cut even with a zone for each block.
@@ -147,7 +147,7 @@ fn check_blocks(village: Village, blocks: Blocks) {
   claim if fails refusal {
     refusal.obstacle is :placed_stops
       and refusal.changes.size > 0
-      and are_in_the_way(refusal.changes, village.journeys, blocks.of_stop)
+      and are_in_the_way(refusal.changes, village, blocks.of_stop)
   }
 
   _ = Plan.fit(village, blocks.of_stop, blocks.count) catch unfit {

@@ -89,6 +89,24 @@ test "with placed stops, it gets the best plan that obeys them, or a true refusa
   expect_the_models_plan(village, limit, 50_000)
 }
 
+test "with a step, it gets the plan that loses least at the rounded prices" (
+  size: FewStops,
+  limit: FewZones,
+  seed: Int,
+) {
+  set_time_limit(120s)
+  var village = samples.with_price_step(random_village(size, seed), seed)
+  for edit journey in village.journeys { journey.is_protected = false }
+  expect_the_models_plan(village, limit, 50_000)
+}
+
+test "a journey is dearer than its way back by the fares as typed" {
+  var village = Village { ..village_of(3, (_, _) => 380), asked_step: 100 }
+  village.journeys[0].fare = 390
+  found = find_plan(village, 3)
+  expect found.uneven_count == 1 and found.group_count == 1 and found.plan.price(0, 0) == 300
+}
+
 fn placed(village: Village, place: fn(Int) -> Place) -> Village {
   places = List.filled_by(village.stops.size, stop => place(stop))
   zone_names = Set.of(places.filter_map(each_place => each_place.zone)).keys()

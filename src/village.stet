@@ -8,11 +8,21 @@ pub const max_yearly_trips = 1_000_000_000
 pub type Yen = Int where 0 <= it <= max_fare
 pub type Trips = Int where 0 <= it <= max_yearly_trips
 
+// Every price is a multiple of this many yen.
+pub type PriceStep = Int where it >= 1, "must be at least 1"
+
 // A position in the list of stops.
 pub type Stop = Size
 
 // A ride in one direction. The way back is another journey.
 pub data Journey { from: Stop, to: Stop, fare: Yen, trips: Trips = 0, is_protected: Bool = false }
+
+// The most that could be charged for it, if it shared its price with no other journey.
+pub fn Journey.rounded_fare(self, step: PriceStep) -> Yen {
+  claim result % step == 0, result <= @fare < result + step
+
+  @fare.round_down(step)
+}
 
 pub spec fn Journey.ends(self) -> (Stop, Stop) { (@from, @to) }
 
@@ -20,7 +30,14 @@ pub spec fn Journey.is_way_back_of(self, other: Journey) -> Bool {
   @from == other.to and @to == other.from
 }
 
-pub data Village { stops: List<Text>, journeys: List<Journey>, placing: Placing? = none }
+pub data Village {
+  stops: List<Text>,
+  journeys: List<Journey>,
+  placing: Placing? = none,
+  asked_step: PriceStep? = none,
+}
+
+pub fn Village.price_step(self) -> PriceStep { @asked_step else 1 }
 
 // Whether there's a journey from each of `count` stops to each other one, with none listed twice
 // and none to an unknown stop.
