@@ -152,8 +152,10 @@ pub fn refusal_message(village: Village, refusal: Refusal, limit: ZoneLimit) -> 
   proved require refusal.is_true_of(village, limit)
 
   zones = limit.with_noun("zone", "zones")
-  reason = match refusal.obstacle {
+  reason: Text = match refusal.obstacle {
     :cheaper_way_back => "The app has one price for both ways, and the way back is cheaper:"
+    :price_step =>
+      "The price step is the cause. Rounding down to --step {village.price_step()} would cut:"
     :placed_stops =>
       "The placed stops are the cause. However many zones there were, they would cut:"
     :too_few_zones => "It can't be done without more zones. The nearest plan found would cut:"

@@ -21,6 +21,7 @@ pub data Found {
 
 pub type Obstacle =
   | cheaper_way_back  // No number of zones would help.
+  | price_step        // No number of zones would help, while prices go in these steps.
   | placed_stops      // No number of zones would help, while the placed stops are kept.
   | too_few_zones     // Every choice of this many zones was ruled out.
   | none_found        // There may be a plan, but the search didn't come across one.
@@ -50,16 +51,40 @@ spec fn protects_nothing_uneven(village: Village) -> Bool {
   every journey in village.journeys { not (journey.is_protected and village.is_uneven(journey)) }
 }
 
+// Whether `changes` has just the protected journeys whose fares aren't multiples of the step, each
+// with its fare rounded down.
+spec fn blames_step(changes: [Change], village: Village) -> Bool {
+  (every change in changes {
+    village.journeys.has(change.journey)
+      and change.journey.is_protected
+      and village.is_off_step(change.journey)
+      and change.new_fare == change.journey.rounded_fare(village.price_step())
+  })
+    and every journey in village.journeys {
+      if journey.is_protected and village.is_off_step(journey) {
+        any change in changes { change.journey == journey }
+      }
+    }
+}
+
+// Whether every protected fare would be kept if each stop had a zone to itself.
+spec fn fits_with_each_stop_alone(village: Village) -> Bool {
+  protects_nothing_uneven(village) and every journey in village.journeys {
+    not (journey.is_protected and village.is_off_step(journey))
+  }
+}
+
 // All that a refusal says, apart from whether every other choice of zones was ruled out.
 pub spec fn Refusal.is_true_of(self, village: Village, limit: ZoneLimit) -> Bool {
   @changes.size > 0 and match @obstacle {
     :cheaper_way_back => blames_ways_back(@changes, village)
-    :placed_stops => protects_nothing_uneven(village)
+    :price_step => protects_nothing_uneven(village) and blames_step(@changes, village)
+    :placed_stops => fits_with_each_stop_alone(village)
       and village.placing is some(asked)
       and any finest: List<Zone> {
         asked.forces(finest) and are_in_the_way(@changes, village, finest)
       }
-    :too_few_zones | :none_found => protects_nothing_uneven(village) and any nearest: List<Zone> {
+    :too_few_zones | :none_found => fits_with_each_stop_alone(village) and any nearest: List<Zone> {
       is_zoning(nearest, village.stops.size, limit)
         and village.allows(nearest)
         and are_in_the_way(@changes, village, nearest)
@@ -89,6 +114,7 @@ pub fn find_plan(village: Village, limit: ZoneLimit, max_steps: Int = usual_step
   claim if fails refusal { refusal.is_true_of(village, limit) }
 
   uneven_count = count_uneven(village)
+  check_protected_on_step(village)
   stops = Grid.of_stops(village)
   group_of = merging.matching_groups(stops)
   group_count = count_zones(group_of)
@@ -139,6 +165,23 @@ fn count_uneven(village: Village) -> Size {
   changes = uneven.filter(change => change.journey.is_protected)
   if not changes.is_empty() { fail Refusal { obstacle: :cheaper_way_back, changes } }
   uneven.size
+}
+
+// Fails if a protected fare isn't a multiple of the step, since no price could then keep it.
+fn check_protected_on_step(village: Village) {
+  claim fails
+    == any journey in village.journeys { journey.is_protected and village.is_off_step(journey) }
+  claim if fails refusal {
+    refusal.obstacle is :price_step
+      and refusal.changes.size > 0
+      and blames_step(refusal.changes, village)
+  }
+
+  step = village.price_step()
+  changes = village.journeys
+    .filter(journey => journey.is_protected and journey.rounded_fare(step) != journey.fare)
+    .map(journey => Change { journey, new_fare: journey.rounded_fare(step) })
+  if not changes.is_empty() { fail Refusal { obstacle: :price_step, changes } }
 }
 
 // Fails if a protected fare would be cut even with a zone for each block.

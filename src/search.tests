@@ -43,7 +43,9 @@ test "a protected journey that's dearer than the way back never fits" {
 type FewZones = Int where 1 <= it <= 4
 
 fn model_obstacle(village: Village) -> Obstacle {
-  if model_loss(village, each_stop_alone(village)).0 > 0 { return :cheaper_way_back }
+  alone = each_stop_alone(village)
+  if model_loss(samples.without_step(village), alone).0 > 0 { return :cheaper_way_back }
+  if model_loss(village, alone).0 > 0 { return :price_step }
   fits_with_more_zones = samples.allowed_zonings(village, village.stops.size)
     .any(zone_of => model_loss(village, zone_of).0 == 0)
   if fits_with_more_zones { :too_few_zones } else { :placed_stops }
@@ -89,15 +91,33 @@ test "with placed stops, it gets the best plan that obeys them, or a true refusa
   expect_the_models_plan(village, limit, 50_000)
 }
 
-test "with a step, it gets the plan that loses least at the rounded prices" (
+test "with a step, it gets the plan that loses least at the rounded prices, or a true refusal" (
   size: FewStops,
   limit: FewZones,
   seed: Int,
 ) {
   set_time_limit(120s)
-  var village = samples.with_price_step(random_village(size, seed), seed)
-  for edit journey in village.journeys { journey.is_protected = false }
+  village = samples.with_price_step(random_village(size, seed), seed)
   expect_the_models_plan(village, limit, 50_000)
+}
+
+test "with a step and placed stops, it gets the best plan for both, or a true refusal" (
+  size: FewStops,
+  limit: FewZones,
+  seed: Int,
+) {
+  set_time_limit(120s)
+  village = with_placed_stops(random_village(size, seed), limit, seed)
+  expect_the_models_plan(samples.with_price_step(village, seed), limit, 50_000)
+}
+
+test "a protected fare that isn't a multiple of the step never fits" {
+  var village = Village { ..road(), asked_step: 40 }
+  for edit journey in village.journeys { journey.is_protected = journey.from == 0 }
+  expect find_plan(village, each(1, 4, 9)) fails Refusal {
+    obstacle: :price_step,
+    changes: [Change { new_fare: 80, .. }, Change { new_fare: 280, .. }],
+  }
 }
 
 test "a journey is dearer than its way back by the fares as typed" {

@@ -70,4 +70,9 @@ pub spec fn Village.is_uneven(self, journey: Journey) -> Bool {
   any back in @journeys { back.is_way_back_of(journey) and back.fare < journey.fare }
 }
 
+// Whether a journey's fare isn't a multiple of the step.
+pub spec fn Village.is_off_step(self, journey: Journey) -> Bool {
+  journey.fare % @price_step() != 0
+}
+
 pub fn Village.yearly_income(self) -> Int { @journeys.sum(journey => journey.trips * journey.fare) }
