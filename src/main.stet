@@ -11,7 +11,7 @@ import ./plan { Change, Plan, ZoneLimit }
 import ./report
 import ./search
 import ./sheet
-import ./village { Village }
+import ./village { PriceStep, Village }
 
 // Turns a stop-to-stop fare table into fare zones, so that no passenger pays more than before.
 data Options {
@@ -22,10 +22,13 @@ data Options {
   // a CSV that puts stops in named zones or hamlets, with the column stop, and zone, hamlet or both
   placed: cli.File?,
   zones: ZoneLimit,  // the most zones that the app accepts
+  step: PriceStep?,  // round every price down to a multiple of this
   out: cli.File,     // a new or empty folder for zones.csv, prices.csv and changes.csv
 }
 
-Options is cli.Cli { fares as "FARES", out as "--out FOLDER" }
+Options is cli.Cli {
+  fares as "FARES", step as "--step YEN", out as "--out FOLDER"
+}
 
 table Exit     | code: u8 {
   does_not_fit | 1
@@ -69,6 +72,10 @@ fn read_village(options: Options) -> Village {
     result.is_well_formed() and result.can_be_placed(options.zones)
   }
 
+  claim if succeeds {
+    result.asked_step == options.step and result.has_small_enough_step()
+  }
+
   var (fares, journeys) = read_file(options.fares, bytes => {
     grid = FareTable.read(bytes)
     listed = grid.journeys()
@@ -86,7 +93,12 @@ fn read_village(options: Options) -> Village {
     none
   }
 
-  Village { stops: fares.stops, journeys, placing }
+  village = Village { stops: fares.stops, journeys, placing, asked_step: options.step }
+  if village.journey_given_away() is some(journey) {
+    fail Failure { exit: :bad_input, message: report.large_step_message(village, journey) }
+  }
+
+  village
 }
 
 // The folder appears with all three files or not at all, and never replaces one that has files.

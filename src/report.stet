@@ -1,10 +1,10 @@
-// Words the results: the three files, the summary, and the message when there's no plan.
+// Words the results: the three files, the summary, and the messages when there's no plan.
 import csv
 import printf
 import ./plan { Change, Plan, ZoneLimit }
 import ./search { Found, Refusal }
 import ./sheet
-import ./village { Village }
+import ./village { Journey, Village }
 
 // Without this mark, Excel in Japan reads the file as Shift JIS and garbles the stops' names.
 const byte_order_mark = "\u{feff}"
@@ -124,6 +124,12 @@ pub fn summary(village: Village, found: Found, changes: [Change]) -> Text {
     (Text(""), "protected fares")
   }
 
+  step_line = if village.asked_step is some(step) {
+    "\nPrice step:         {yen(step)}"
+  } else {
+    ""
+  }
+
   verdict = if found.is_best {
     "No other choice of zones keeps the {kept} and loses less."
   } else {
@@ -133,7 +139,7 @@ pub fn summary(village: Village, found: Found, changes: [Change]) -> Text {
   var text = """
     {stops} in {groups} with matching fares became {zones}.
     Cheaper journeys:   {changes.size.with_commas()} of {village.journeys.size.with_commas()}
-    Protected journeys: {protected_count.with_commas()} kept{placed_line}
+    Protected journeys: {protected_count.with_commas()} kept{placed_line}{step_line}
     {cost_line(cost, income, income - cost)}
     {verdict}
 
@@ -146,6 +152,15 @@ pub fn summary(village: Village, found: Found, changes: [Change]) -> Text {
   }
 
   text
+}
+
+fn journey_name(village: Village, journey: Journey) -> Text {
+  printf.replace_control_chars("{village.stops[journey.from]} → {village.stops[journey.to]}")
+}
+
+pub fn large_step_message(village: Village, cheapest: Journey) -> Text {
+  "--step {village.price_step()} is more than the lowest fare, and would make that ride free. "
+    + "{journey_name(village, cheapest)} costs {yen(cheapest.fare)}"
 }
 
 pub fn refusal_message(village: Village, refusal: Refusal, limit: ZoneLimit) -> Text {
@@ -166,8 +181,7 @@ pub fn refusal_message(village: Village, refusal: Refusal, limit: ZoneLimit) -> 
   var message =
     "could not fit the protected journeys into {zones}, so nothing was written.\n{reason}"
   for change in refusal.changes {
-    (from, to) = (village.stops[change.journey.from], village.stops[change.journey.to])
-    journey = printf.replace_control_chars("{from} → {to}")
+    journey = journey_name(village, change.journey)
     message.add("\n  {journey}: {yen(change.journey.fare)} to {yen(change.new_fare)}")
   }
 

@@ -75,4 +75,22 @@ pub spec fn Village.is_off_step(self, journey: Journey) -> Bool {
   journey.fare % @price_step() != 0
 }
 
+// Whether every fare above ¥0 is at least one step, so that rounding gives no ride away.
+pub spec fn Village.has_small_enough_step(self) -> Bool {
+  every journey in @journeys { journey.fare == 0 or journey.fare >= @price_step() }
+}
+
+// The cheapest journey that rounding would make free, if there is one.
+pub fn Village.journey_given_away(self) -> Journey? {
+  claim (result is none) == @has_small_enough_step()
+  claim if result is some(cheapest) {
+    @journeys.has(cheapest)
+      and 0 < cheapest.fare < @price_step()
+      and every journey in @journeys { journey.fare == 0 or journey.fare >= cheapest.fare }
+  }
+
+  step = try @asked_step
+  @journeys.filter(journey => 0 < journey.fare < step).min_by(journey => journey.fare)
+}
+
 pub fn Village.yearly_income(self) -> Int { @journeys.sum(journey => journey.trips * journey.fare) }
