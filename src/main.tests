@@ -753,6 +753,17 @@ fn expect_changes_file(village: Village, zone_of: [Size]) {
   expect rows_of("plan/changes.csv") == rows
 }
 
+// Counts the stops that would cut a further fare by sharing a zone with any earlier one.
+fn model_group_count(village: Village) -> Int {
+  alone = each_stop_alone(village)
+  least = model_loss(village, alone)
+  alone.count(
+    a => alone[..a].all(
+      b => model_loss(village, alone.map(stop => if stop == a { b } else { stop })) != least
+    )
+  )
+}
+
 fn expect_summary(summary: Str, village: Village, zone_of: [Size]) {
   journeys = village.journeys
   before = journeys.sum(journey => journey.trips * journey.fare)
@@ -764,7 +775,12 @@ fn expect_summary(summary: Str, village: Village, zone_of: [Size]) {
     kept = "placed stops and protected fares"
   }
 
-  expect lines[0].starts_with("{village.stops.size} stops in ")
+  if village.asked_step is some(step) {
+    expect lines.remove(3) == "Price step:         ¥{step.with_commas()}"
+  }
+
+  groups = model_group_count(village).with_noun("group", "groups")
+  expect lines[0].starts_with("{village.stops.size} stops in {groups} with matching fares")
   expect lines[0].ends_with(" became {Set.of(zone_of).size.with_noun("zone", "zones")}.")
   expect lines[1] == "Cheaper journeys:   {model_cuts(village, zone_of).size} of {journeys.size}"
   expect lines[2] == "Protected journeys: {journeys.count(journey => journey.is_protected)} kept"
@@ -773,7 +789,7 @@ fn expect_summary(summary: Str, village: Village, zone_of: [Size]) {
       + "(income goes from ¥{before.with_commas()} to ¥{after.with_commas()})"
   expect lines[4] == "No other choice of zones keeps the {kept} and loses less."
 
-  uneven_count = model_cuts(village, each_stop_alone(village)).size
+  uneven_count = model_cuts(samples.without_step(village), each_stop_alone(village)).size
   expect lines.size == if uneven_count == 0 { 5 } else { 6 }
   expect uneven_count == 0 or lines[5].starts_with("Note: {uneven_count} journey")
 }
@@ -788,13 +804,16 @@ fn refused_journeys(village: Village, zone_of: [Size]) -> List<Text> {
 
 fn expect_refusal(message: Str, village: Village, limit: Int) {
   lines = message.lines().map(line => copy line)
-  uneven = refused_journeys(village, each_stop_alone(village))
+  uneven = refused_journeys(samples.without_step(village), each_stop_alone(village))
+  rounded = refused_journeys(village, each_stop_alone(village))
   finest = samples.allowed_zonings(village, village.stops.size)
       .max_by(zone_of => Set.of(zone_of).size)
     else panic("the placed stops can be kept")
   forced = refused_journeys(village, finest)
   if not uneven.is_empty() {
     expect lines[1].ends_with("the way back is cheaper:") and lines[2..] == uneven
+  } else if not rounded.is_empty() {
+    expect lines[1].starts_with("The price step is the cause.") and lines[2..] == rounded
   } else if not forced.is_empty() {
     expect lines[1].starts_with("The placed stops are the cause.") and lines[2..] == forced
   } else {
@@ -811,7 +830,8 @@ fn expect_the_models_answer(village: Village, limit: Int, seed: Int) {
     write_file("fares", typed.fares)
     write_file("trips", typed.ridership)
     write_file("kept", typed.protected)
-    inputs = "fares --ridership trips --protected kept --zones {limit}"
+    var inputs = "fares --ridership trips --protected kept --zones {limit}"
+    if village.asked_step is some(step) { inputs.add(" --step {step}") }
     ran = if village.placing is some(asked) {
       write_file("placed", typed_files.placed_list(asked, seed))
       run_command("{inputs} --placed placed --out plan")
@@ -819,7 +839,12 @@ fn expect_the_models_answer(village: Village, limit: Int, seed: Int) {
       run_command("{inputs} --out plan")
     }
 
-    if model_least_loss(village, limit) is some(least) {
+    cheapest = village.journeys.filter(journey => journey.fare > 0).min_by(journey => journey.fare)
+    if village.asked_step is some(step) and cheapest is some(journey) and step > journey.fare {
+      (from, to) = (village.stops[journey.from], village.stops[journey.to])
+      expect ran.exit_code == 2 and ran.stdout == "" and not was_anything_written()
+      expect ran.stderr.ends_with(". {from} → {to} costs ¥{journey.fare.with_commas()}\n")
+    } else if model_least_loss(village, limit) is some(least) {
       expect ran.exit_code == 0 and ran.stderr == ""
       zone_of = expect_zones_file(village, limit)
       expect model_loss(village, zone_of) == least
@@ -854,6 +879,18 @@ test "however its placed stops are typed in, the answer is the model's" (
 ) with scenarios {
   set_time_limit(120s)
   village = samples.with_placed_stops(typable_village(size, seed), limit, seed)
+  expect_the_models_answer(village, limit, seed)
+}
+
+test "with a step, and with or without placed stops, the answer is the model's" (
+  size: FewStops,
+  limit: FewZones,
+  is_placed: Bool,
+  seed: Int,
+) with scenarios {
+  set_time_limit(120s)
+  var village = samples.with_price_step(typable_village(size, seed), seed)
+  if is_placed { village = samples.with_placed_stops(village, limit, seed) }
   expect_the_models_answer(village, limit, seed)
 }
 

@@ -33,9 +33,9 @@ write_village() {
   printf 'from,to\n停1,停299\n停19,停280\n' > protected.csv
 }
 
-# Takes a pattern for the zones' names.
+# Takes a pattern for the zones' names, and the price step if there is one.
 check_files() {
-  awk -F, -v allowed="$1" '
+  awk -F, -v allowed="$1" -v step="${2:-1}" '
     function fail(message) { print message; exit 1 }
     { sub(/\r$/, "") }
     FNR == 1 && FILENAME == "plan/prices.csv" { for (i = 2; i <= NF; i++) name_at[i] = $i; zones = NF - 1 }
@@ -71,12 +71,11 @@ check_files() {
         fare = price[from, to]
         if (fare !~ /^[0-9]+$/) fail(name " has no price in whole yen")
         if (fare + 0 > old[journey] + 0) fail(name " costs more than before")
+        if (fare % step != 0) fail(name " has a price between two steps")
+        if (fare + step > old[journey] + 0) highest[from, to] = highest[to, from] = 1
         before += trips[journey] * old[journey]
         after += trips[journey] * fare
-        if (fare + 0 == old[journey] + 0) {
-          unchanged[from, to] = unchanged[to, from] = 1
-          continue
-        }
+        if (fare + 0 == old[journey] + 0) continue
         if (journey in protected) fail(name " was protected")
         cost = trips[journey] * (old[journey] - fare)
         if (listed[journey] != old[journey] " " fare " " trips[journey] " " cost) {
@@ -86,7 +85,7 @@ check_files() {
         total += cost
       }
 
-      for (pair in price) if (!(pair in unchanged)) fail("a price could be higher")
+      for (pair in price) if (!(pair in highest)) fail("a price could be higher")
       if (changed == 0 || changed != change_rows) fail("the wrong number of changes is listed")
       printf "¥%d (income goes from ¥%d to ¥%d)\n", total, before, after > "totals"
     }
@@ -128,3 +127,9 @@ awk -F, '
 "$PROGRAM" $inputs --placed plan/zones.csv --out again > summary
 diff -r plan again
 grep -q "^No other choice of zones keeps the placed stops" summary
+
+# The same zones, priced in round steps.
+rm -r plan
+"$PROGRAM" $inputs --placed again/zones.csv --step 100 --out plan > summary
+check_files '[1-5]|West|East|South' 100
+grep -qx "Price step: *¥100" summary
