@@ -104,6 +104,8 @@ fn read_village(options: Options) -> Village {
 // The folder appears with all three files or not at all, and never replaces one that has files.
 fn save_plan(options: Options, village: Village, plan: Plan, changes: [Change]) {
   proved require plan.keeps_promises(village, options.zones), village.allows(plan.zone_of)
+  proved require plan.is_in_steps(village.journeys, options.step else 1)
+  proved require plan.gives_nothing_away(village.journeys)
   proved require plan.has_changes(village.journeys, changes)
   proved require changes.all_distinct(change => change.journey.ends())
   claim if succeeds {

@@ -51,13 +51,13 @@ pub fn Plan.zone_count(self) -> Size {
   count_zones(@zone_of)
 }
 
-// Whether every price is a multiple of the step, and one step more would overcharge somebody.
+// Whether one step more on any price would overcharge somebody.
 pub spec fn Plan.has_highest_prices(self, journeys: [Journey], step: PriceStep) -> Bool {
   every pair, price in @prices {
-    price % step == 0 and any journey in journeys {
+    any journey in journeys {
       max(journey.from, journey.to) < @zone_of.size
         and zones_of(journey, @zone_of) == pair
-        and price <= journey.fare < price + step
+        and journey.rounded_fare(step) == price
     }
   }
 }
@@ -71,6 +71,12 @@ pub fn Plan.priced(journeys: [Journey], take zone_of: List<Zone>, step: PriceSte
   }
 
   claim result.has_highest_prices(journeys, step)
+  claim every journey in journeys {
+    any other in journeys {
+      share_a_price(other, journey, old zone_of)
+        and result.charge(journey) == other.rounded_fare(step)
+    }
+  }
 
   var prices = Map<ZonePair, Yen>()
   for journey in journeys {
@@ -155,6 +161,29 @@ pub spec fn Plan.keeps_promises(self, village: Village, limit: ZoneLimit) -> Boo
         and fare <= journey.fare
         and (fare == journey.fare or not journey.is_protected)
     }
+}
+
+// Whether each price in the table is a multiple of the step, and less than a step below the fare of
+// some journey that's charged it.
+pub spec fn Plan.is_in_steps(self, journeys: [Journey], step: PriceStep) -> Bool {
+  every from: Zone, to: Zone {
+    if @price(from, to) is some(price) {
+      price % step == 0 and any journey in journeys {
+        max(journey.from, journey.to) < @zone_of.size
+          and zones_of(journey, @zone_of) == zone_pair(from, to)
+          and journey.fare - price < step
+      }
+    }
+  }
+}
+
+// Whether a ride is only free if one between the same zones already was.
+pub spec fn Plan.gives_nothing_away(self, journeys: [Journey]) -> Bool {
+  every journey in journeys {
+    if @charge(journey) == 0 {
+      any other in journeys { other.fare == 0 and share_a_price(other, journey, @zone_of) }
+    }
+  }
 }
 
 // Whether two journeys are between the same zones, in either direction, and so have one price.
