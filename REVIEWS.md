@@ -50,3 +50,49 @@ Gaps and rules that README.md or NOTES.md names, which could still hurt:
 
 Harmless: with 1,000 stops, `--zones 1` and no `--placed`, the summary says that another choice of zones
 might lose less, though there's no other. With 700 stops it's certain.
+
+## 2027-01-07, a second look, at 5a0e604
+**No bug found.** There are three more questions for the owner, and the eight above are still open.
+
+### What was tried
+All of it ran through the built program, in places where the review above didn't look.
+- 1,500 random villages of 10 to 13 stops, against a separate model that tries every choice of zones. They
+  mixed steps, placed stops, protected journeys, uneven fares and fares from a stop to itself. All 1,070
+  plans were the best, ties included, and none of the 430 refusals had a plan.
+- About 900 plans for 10 to 40 stops, most with placed stops. No move of a stop, a hamlet, a group or a
+  whole zone lost less, or brought matching stops together for nothing.
+- 120 villages of 40 to 200 stops, with up to 8,114 protected journeys that were known to fit, and often
+  placed stops too. All were fitted. Four plans cost up to 4% more than a known one, and each said that
+  another choice might lose less.
+- 150 runs stopped while saving, by SIGKILL, SIGTERM or SIGINT. Each left all three files or no `--out`
+  folder. Where there was none, the next run saved the plan and cleared the hidden `.partial-tree-of-`
+  folder. A write that failed left nothing.
+- Replacing the fare table during a search, which changed nothing, and putting a file in the empty `--out`,
+  which was kept. Odd paths, options and values of `--zones`.
+- Other encodings and separators, titles, totals, footnotes, a file pasted twice with its header, about 30
+  odd numbers, stops called `from`, `free` or `0`, an income of ¥10¹⁸, and 2,000,000 rows of ridership.
+  prices.csv as the fare table, and changes.csv as either list.
+
+### For the owner to decide
+Each of these exits with 0, and nothing warns of the slip.
+
+9. **Should a missing corner be caught when one way back is filled in?** `A,B,C,D / B,200,,450 /
+   C,300,400 / D,500,600,700` is a half table that also gives B → C its own fare. With the trips
+   `from,to,trips / C,B,50` and 4 zones, A gets no zone, and C → B is sold for ¥300 and not ¥400, with no
+   change listed for it. Without the 450 it's refused. This follows the three conditions that the owner
+   settled on, so it isn't counted as a bug. But README.md's limit and rule 10 in NOTES.md don't name this
+   case, and a reader could take it to be safe. It goes unnoticed only if no other file names A.
+10. **Should 〃 and 同上 in `--placed` be refused?** They're read as names, like the dash in question 1. With
+    the example and `stop,hamlet / 役場,町 / 診療所,〃 / 温泉,山 / 奥山,〃`, both hamlets are split, and 診療所
+    joins 奥山. The summary says "4 kept", and the plan costs ¥22,500 a year, against ¥8,700 with the names
+    written out. A cell with only a zero-width space is a name too, though it looks blank.
+11. **Should `free` from a stop to itself be refused?** NOTES.md says that it's ignored. With
+    `,A,B,C / A,free / B,200,free / C,300,300` and 2 zones, A and B share a zone priced at ¥200, and no
+    change is listed. If the van really runs a free round trip from A, its riders now pay. That's only
+    caught if the ridership or the protected list has that journey.
+
+Harmless:
+- README.md gives 30 to 40 seconds for 1,000 stops. With 900 groups and 10 zones it took 74, and 78 with
+  `--placed`.
+- A row copied from changes.csv into the protected list is refused if a stop has the ' that guards a name
+  such as `@A`. Only `--placed` takes that off.
