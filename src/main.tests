@@ -10,6 +10,8 @@ import ./village { Journey }
 const fares_text = ",Hall,Post,Farm,Spa\nPost,100\nFarm,300,300\nSpa,500,500,200\n"
 const ridership_text = "from,to,trips\nHall,Spa,10\nFarm,Post,70\nSpa,Farm,1000\n"
 const protected_text = "from,to\nHall,Spa\n"
+const example_fares: [u8] = embed "../example/fares.csv"
+const example_ridership: [u8] = embed "../example/ridership.csv"
 
 fn with_tool(scene: fn()) {
   files = [("fares", fares_text), ("trips", ridership_text), ("kept", protected_text)]
@@ -451,6 +453,52 @@ test "named zones count toward the limit" with scenarios {
     write_file("placed", "stop,zone\n役場,Town\n上野,Hills\n診療所,Town\n駅,Station\n")
     expect run_command("fares --ridership trips --placed placed --zones 2 --out plan")
       == bad_input(`placed, line 5: "Station" is one named zone too many, since --zones is 2`)
+  })
+}
+
+// The village in README.md.
+fn with_example(scene: fn()) {
+  files = [("fares", example_fares), ("trips", example_ridership)]
+  scenarios.run(main, autostart: false, files: files, scene)
+}
+
+fn run_placed(placed: Str) -> CommandResult {
+  write_file("placed", placed)
+  run_command("fares --ridership trips --placed placed --zones 5 --out plan")
+}
+
+test "stops with a dash for their hamlet aren't put in one zone" with scenarios {
+  with_example(() => {
+    expect run_placed("stop,hamlet\n役場,-\n駅,-\n上野,-\n").stdout.lines()[3..5] == [
+      "Placed stops:       0 kept",
+      "Yearly cost:        ¥8,700 (income goes from ¥1,640,700 to ¥1,632,000)",
+    ]
+  })
+}
+
+test "a dash or an invisible character asks for nothing, but a name may have a dash"
+    with scenarios {
+  with_example(() => {
+    placed = """
+      stop,zone,hamlet
+      役場,-,-
+      駅,ー,-
+      上野,'-,\u{200b}
+      診療所,－,\u{200b}
+      温泉,A-1,山
+      奥山,―,山
+      """
+    stdout = """
+      9 stops in 8 groups with matching fares became 5 zones.
+      Cheaper journeys:   16 of 72
+      Protected journeys: 0 kept
+      Placed stops:       2 kept
+      Yearly cost:        ¥8,700 (income goes from ¥1,640,700 to ¥1,632,000)
+      No other choice of zones keeps the placed stops and protected fares and loses less.
+
+      """
+    expect run_placed(placed) == CommandResult { stdout }
+    expect zones_written() == ["1", "1", "1", "1", "2", "3", "A-1", "A-1", "4"]
   })
 }
 
