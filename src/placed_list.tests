@@ -1,3 +1,6 @@
+import ./samples { characters_where }
+import ./typed_files { dashes }
+
 fn read_text(text: Str, limit: ZoneLimit = 2) -> Placing {
   read(text, FareTable.read(",Hall,Farm,@Home,'Bay,'=Mill"), limit)
 }
@@ -18,6 +21,32 @@ test "names match as stops' do, and are kept as they were first spelled" {
 test "a blank cell, a stop with no row and a row with only a note ask for nothing" {
   placed = read_text(each("stop,zone", "stop,hamlet\nHall,\nFarm", "stop,zone,note\n,,to do"))
   expect placed.places.all(place => place.is_blank()) and placed.zone_names.is_empty()
+}
+
+fn is_read_as_blank(cell: Str) -> Bool {
+  var spellings = Spellings()
+  name_in(Row { line: 2, cells: [cell] }, 0, edit spellings) is none
+}
+
+test "of all characters, just the dashes and those that can't be seen are blank" {
+  set_time_limit(120s)
+  guard = each("", "'")
+  expect characters_where(c => is_read_as_blank("{guard}{c}")) == characters_where(
+    c => dashes.contains(c.text())
+      or "{guard}{c}" == "'"
+      or c.is_space()
+      or unicode.is_default_ignorable(c)
+      or unicode.category(c) is :control
+  )
+}
+
+test "the fare table takes each of those dashes for a blank too" {
+  for dash in dashes.chars { expect FareTable.read(",A,B\nB,{dash}").fare(1, 0) is none }
+}
+
+test "a dash beside anything that can be seen is part of a name" {
+  name = each("A-1", "-1", "--", "ーー", "センター", "なし")
+  expect read_text("stop,zone\nHall,{name}").zone_names == [name]
 }
 
 test "a name is the same with or without its guard against formulas" {

@@ -209,17 +209,28 @@ fn guarded(name: Str, edit rng: random.Rng) -> Text {
   }
 }
 
+// Every dash that the fare table takes for a blank.
+pub const dashes =
+  "-\u{2010}\u{2011}–—―\u{207b}\u{208b}−ー\u{fe31}\u{fe32}\u{fe58}\u{fe63}－\u{ff70}"
+
+fn typed_blank(edit rng: random.Rng) -> Text {
+  marks = dashes.char_list()
+  dash = marks[rng.below(marks.size)].text()
+  invisible = one_of(["\u{200b}", "\u{feff}", "\u{2060} \u{200d}", "\u{3000}"], edit rng)
+  one_of(["", "", "'"], edit rng) + one_of(["", dash, invisible, dash + invisible], edit rng)
+}
+
 // A stop that asks for nothing may have no row, and a column that nobody uses may be left out.
 pub fn placed_list(asked: Placing, seed: Int) -> Text {
   var rng = random.new(seed), rows = List<List<Text>>()
   has_zones = asked.places.any(place => place.zone is not none) or rng.chance(0.5)
   for stop, place in asked.places {
     if place.zone is none and place.hamlet is none and rng.chance(0.5) { continue }
-    hamlet = place.hamlet else ""
+    hamlet = place.hamlet.map(name => one_of([name, name.upper_ascii()], edit rng))
     rows.push([
       guarded(typed_name(stop, edit rng), edit rng),
-      guarded(place.zone else "", edit rng),
-      guarded(one_of([hamlet, hamlet.upper_ascii()], edit rng), edit rng),
+      if place.zone is some(name) { guarded(name, edit rng) } else { typed_blank(edit rng) },
+      if hamlet is some(name) { guarded(name, edit rng) } else { typed_blank(edit rng) },
       "council",
     ])
   }
