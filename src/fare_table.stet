@@ -1,6 +1,5 @@
 // Reads the old fare table: a grid with the stops along the top and down the side.
 import csv
-import unicode
 import ./sheet { Problem, Row }
 import ./village { Journey, Stop, Yen, max_fare }
 
@@ -25,7 +24,6 @@ pub type FareTable {
   rows: Map<Stop, FareRow> = Map(),
 }
 
-const marks_for_no_fare: List<Text> = ["", "-", "‐", "–", "—", "―", "−", "ー"]
 const words_for_free: List<Text> = ["free", "無料"]
 
 pub fn FareTable.read(bytes: [u8]) -> FareTable {
@@ -133,7 +131,7 @@ fn FareTable.check_zeros(self) {
 
 fn parse_cell(text: Str) -> Cell? {
   if parse_fare(text) is some(fare) { return :yen(fare) }
-  if marks_for_no_fare.has(unicode.nfkc(text)) { return :blank }
+  if sheet.is_blank_or_dash(text) { return :blank }
   if words_for_free.has(sheet.narrowed(text).lower_ascii()) { :free } else { none }
 }
 

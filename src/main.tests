@@ -942,13 +942,15 @@ test "with a step, and with or without placed stops, the answer is the model's" 
   expect_the_models_answer(village, limit, seed)
 }
 
+// What goes between a cell's quotes.
+fn awkward_text(choices: [u8]) -> Text {
+  pieces = "'=＝-ー+@,;\"\n\r\t \u{200b}1０a".char_list()
+  choices.first_items(5).map(at => pieces[Int(at) % pieces.size].text()).join("").replace(`"`, `""`)
+}
+
 test "whatever a stop and a zone are called, zones.csv reads back" (stop: List<u8>, zone: List<u8>)
     with scenarios {
-  pieces = ["'", "=", "＝", "-", "+", "@", ",", ";", "\"\"", "\n", "\r", "\t", " ", "1", "０", "a"]
-  (typed_stop, typed_zone) = (
-    stop.first_items(5).map(at => pieces[at % 16]).join(""),
-    zone.first_items(5).map(at => pieces[at % 16]).join(""),
-  )
+  (typed_stop, typed_zone) = (awkward_text(stop), awkward_text(zone))
   with_tool(() => {
     write_file("fares", ",Hall,Farm,\"{typed_stop}x\"\nHall,,100,200\nFarm,,,300\n")
     write_file("trips", "from,to,trips\n")

@@ -67,8 +67,18 @@ fn name_in(row: Row, at: Size?, edit spellings: Spellings) -> Text? {
   claim every key, spelling in old spellings { spellings.get(key) == spelling }
 
   name = copy unicode.trim(csv.unescape_formula(row.cell(try at)))
-  if name.is_empty() { return none }
+  if sheet.is_blank_or_dash(visible_part(name)) { return none }
   spellings.get_or_insert(sheet.name_key(name), name)
+}
+
+// What a spreadsheet would show of a name whose guard is off. It hides a leading ' that guards no
+// formula too, as in 'ー. But a name such as '- was typed with two, and its own is shown.
+fn visible_part(name: Str) -> Str {
+  shown = if csv.unescape_formula(name) == name { name.trim_prefix("'") } else { name }
+  unicode.trim_where(
+    shown,
+    c => c.is_space() or unicode.is_default_ignorable(c) or unicode.category(c) is :control,
+  )
 }
 
 fn check_hamlet(place: Place, earlier: [Place], row: Row) {

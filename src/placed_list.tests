@@ -47,6 +47,7 @@ test "the fare table takes each of those dashes for a blank too" {
 test "a dash beside anything that can be seen is part of a name" {
   name = each("A-1", "-1", "--", "ーー", "センター", "なし")
   expect read_text("stop,zone\nHall,{name}").zone_names == [name]
+  expect read_text("stop,zone\nHall,''-").zone_names == ["'-"]
 }
 
 test "a name is the same with or without its guard against formulas" {

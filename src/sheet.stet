@@ -67,6 +67,10 @@ pub fn optional_column(header: Row, name: Str) -> Size? {
 // Two names are the same if their keys are. Case and the width of characters don't count.
 pub fn name_key(name: Str) -> Text { unicode.name_key(unicode.nfkc(name)) }
 
+const marks_for_nothing: List<Text> = ["", "-", "‐", "–", "—", "―", "−", "ー"]
+
+pub fn is_blank_or_dash(cell: Str) -> Bool { marks_for_nothing.has(unicode.nfkc(cell)) }
+
 // Makes full-width characters narrow. NFKC on the whole cell would also make a digit of a
 // footnote's mark, such as ① or ².
 pub fn narrowed(cell: Str) -> Text {
