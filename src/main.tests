@@ -502,6 +502,16 @@ test "a dash or an invisible character asks for nothing, but a name may have a d
   })
 }
 
+test "a ditto mark isn't taken for the name of a hamlet or a zone" with scenarios {
+  with_example(() => {
+    expect run_placed("stop,hamlet\n役場,町\n診療所,\u{3003}\n温泉,山\n奥山,\u{3003}\n")
+      == bad_input("placed, line 3: \"\u{3003}\" is a ditto mark, so write the name out")
+    expect run_placed("stop,zone\n役場,町\n診療所,同上\n")
+      == bad_input(`placed, line 3: "同上" is a ditto mark, so write the name out`)
+    expect not was_anything_written()
+  })
+}
+
 fn with_odd_fares(scene: fn()) {
   fares = """
     ,役場,診療所,上野,下野,温泉,駅
