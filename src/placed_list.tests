@@ -1,5 +1,5 @@
 import ./samples { characters_where }
-import ./typed_files { dashes }
+import ./typed_files { csv_line, dashes }
 
 fn read_text(text: Str, limit: ZoneLimit = 2) -> Placing {
   read(text, FareTable.read(",Hall,Farm,@Home,'Bay,'=Mill"), limit)
@@ -48,6 +48,53 @@ test "a dash beside anything that can be seen is part of a name" {
   name = each("A-1", "-1", "--", "ーー", "センター", "なし")
   expect read_text("stop,zone\nHall,{name}").zone_names == [name]
   expect read_text("stop,zone\nHall,''-").zone_names == ["'-"]
+}
+
+const ditto_spellings: List<Text> = [
+  "\u{3003}",
+  "同上",
+  "ditto",
+  "Ditto",
+  "ＤＩＴＴＯ",
+  `"`,
+  "\u{ff02}",
+  "\u{201d}",
+]
+
+// A mark may come after a ', or before something invisible.
+type TypedCell = blank | name | ditto(u8, Bool, Bool)
+
+fn TypedCell.text(self) -> Text {
+  match self {
+    :blank => ""
+    :name => "Ditton"
+    :ditto(at, is_guarded, is_padded) => "'".repeat(Int(is_guarded))
+      + ditto_spellings[Int(at) % ditto_spellings.size]
+      + "\u{200b}".repeat(Int(is_padded))
+  }
+}
+
+test "the first ditto mark in a zone or a hamlet is refused, and one in a note is ignored" (
+  rows: [(TypedCell, TypedCell, TypedCell); 3],
+) {
+  var text = "stop,zone,hamlet,note", places = List<Place>()
+  for at, (zone, hamlet, note) in rows {
+    text.add(
+      "\n" + csv_line([["Hall", "Farm", "@Home"][at], zone.text(), hamlet.text(), note.text()])
+    )
+    places.push(Place {
+      zone: if zone is :name { zone.text() } else { none },
+      hamlet: if hamlet is :name { hamlet.text() } else { none },
+    })
+  }
+
+  for at, (zone, hamlet, _) in rows {
+    mark = if zone is :ditto(..) { zone } else if hamlet is :ditto(..) { hamlet } else { continue }
+    expect problem_in(text) == "{at + 2}: \"{mark.text()}\" is a ditto mark, so write the name out"
+    return
+  }
+
+  expect read_text(text).places[..3] == places
 }
 
 test "a name is the same with or without its guard against formulas" {

@@ -62,7 +62,7 @@ fn typed_fare(fare: Int, edit rng: random.Rng) -> Text {
   one_of([number, "¥{number}", "{number}円"], edit rng)
 }
 
-fn csv_line(cells: [Text]) -> Text {
+pub fn csv_line(cells: [Text]) -> Text {
   cells
     .map(cell => if cell.has(',') or cell.has('"') {
       `"` + cell.replace(`"`, `""`) + `"`
