@@ -966,7 +966,13 @@ test "whatever a stop and a zone are called, zones.csv reads back" (stop: List<u
     write_file("trips", "from,to,trips\n")
     write_file("placed", "stop,zone\nFarm,\"{typed_zone}\"\n")
     inputs = "fares --ridership trips --zones 3"
-    expect run_command("{inputs} --placed placed --out plan").exit_code == 0
+    ran = run_command("{inputs} --placed placed --out plan")
+    if ran.stderr.ends_with("is a ditto mark, so write the name out\n") {
+      expect typed_zone.replace("\u{200b}", "").trim_chars(ascii_set("' \t\r\n")) == `""`
+      return
+    }
+
+    expect ran.exit_code == 0
     expect run_command("{inputs} --placed plan/zones.csv --out again").exit_code == 0
     expect_the_same_files("plan", "again")
   })

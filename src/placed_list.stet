@@ -11,6 +11,8 @@ import ./village { Stop }
 // Each name as it was first spelled, by its key.
 type Spellings = Map<Text, Text>
 
+const ditto_keys: List<Text> = ["\u{3003}", "同上", "ditto", `"`, "\u{201d}"]
+
 // Fails at the first row that's at fault.
 pub fn read(bytes: [u8], fares: FareTable, limit: ZoneLimit) -> Placing {
   claim if succeeds { result.is_for(fares.stops.size, limit) }
@@ -58,7 +60,7 @@ pub fn read(bytes: [u8], fares: FareTable, limit: ZoneLimit) -> Placing {
 
 // Returns none for a blank cell, or if there's no such column.
 fn name_in(row: Row, at: Size?, edit spellings: Spellings) -> Text? {
-  claim if result is some(name) {
+  claim if succeeds and result is some(name) {
     any _, spelling in spellings { spelling == name }
   } else {
     spellings.size == (old spellings).size
@@ -67,7 +69,12 @@ fn name_in(row: Row, at: Size?, edit spellings: Spellings) -> Text? {
   claim every key, spelling in old spellings { spellings.get(key) == spelling }
 
   name = copy unicode.trim(csv.unescape_formula(row.cell(try at)))
-  if sheet.is_blank_or_dash(visible_part(name)) { return none }
+  visible = visible_part(name)
+  if sheet.is_blank_or_dash(visible) { return none }
+  if ditto_keys.has(sheet.name_key(visible)) {
+    fail row.problem("\"{name}\" is a ditto mark, so write the name out")
+  }
+
   spellings.get_or_insert(sheet.name_key(name), name)
 }
 

@@ -25,7 +25,8 @@ test "a blank cell, a stop with no row and a row with only a note ask for nothin
 
 fn is_read_as_blank(cell: Str) -> Bool {
   var spellings = Spellings()
-  name_in(Row { line: 2, cells: [cell] }, 0, edit spellings) is none
+  name = name_in(Row { line: 2, cells: [cell] }, 0, edit spellings) catch _ { return false }
+  name is none
 }
 
 test "of all characters, just the dashes and those that can't be seen are blank" {
