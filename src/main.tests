@@ -512,6 +512,50 @@ test "a ditto mark isn't taken for the name of a hamlet or a zone" with scenario
   })
 }
 
+fn ditto_quote(file: Str, line: Int) -> CommandResult {
+  bad_input("{file}, line {line}: a quote here may be a \"ditto\" mark, so write the text out")
+}
+
+test "a protected journey isn't lost between two quotes that were meant as ditto marks"
+    with scenarios {
+  with_example(() => {
+    write_file("kept", "from,to,reason\n奥山,診療所,\"\n下野,診療所,\"\n")
+    expect run_command("fares --ridership trips --protected kept --zones 5 --out plan")
+      == ditto_quote("kept", 2)
+    expect not was_anything_written()
+  })
+}
+
+test "a note may have a comma, a line break, a ditto mark or nothing between its quotes"
+    with scenarios {
+  with_example(() => {
+    kept = """
+      from,to,reason
+      奥山,診療所,"agreed with the clinic,
+      in writing"
+      下野,診療所,\u{3003}
+      診療所,下野,""
+      """
+    write_file("kept", kept)
+    write_file(
+      "placed",
+      "stop,hamlet,hamlet note,old zone\n上野,里,by the bridge,2\n下野,里,同上,3\n",
+    )
+    stdout = """
+      9 stops in 8 groups with matching fares became 5 zones.
+      Cheaper journeys:   18 of 72
+      Protected journeys: 3 kept
+      Placed stops:       2 kept
+      Yearly cost:        ¥10,000 (income goes from ¥1,640,700 to ¥1,630,700)
+      No other choice of zones keeps the placed stops and protected fares and loses less.
+
+      """
+    expect run_command(
+      "fares --ridership trips --protected kept --placed placed --zones 5 --out plan"
+    ) == CommandResult { stdout }
+  })
+}
+
 fn with_odd_fares(scene: fn()) {
   fares = """
     ,役場,診療所,上野,下野,温泉,駅
