@@ -1,5 +1,6 @@
 // These tests run the real command on a simulated machine.
 import csv
+import random
 import server/scenarios {
   CommandResult, check_all_or_nothing, check_concurrent, run_command, write_file,
 }
@@ -994,6 +995,51 @@ test "with a step, and with or without placed stops, the answer is the model's" 
   var village = samples.with_price_step(typable_village(size, seed), seed)
   if is_placed { village = samples.with_placed_stops(village, limit, seed) }
   expect_the_models_answer(village, limit, seed)
+}
+
+// Puts a quote in place of some cells. Returns the text, and the first line that has one.
+fn with_lone_quotes(rows: [List<Text>], seed: Int) -> (Text, Int) {
+  var rng = random.new(seed), cells = copy rows, first = rows.size
+  spaces: List<Text> = ["", "", "", " ", "\t", "\u{3000} "]
+  for _ in 0..=rng.below(4) {
+    at = rng.below(rows.size)
+    cells[at][rng.below(rows[at].size)] =
+      spaces[rng.below(spaces.size)] + `"` + spaces[rng.below(spaces.size)]
+    first = min(first, at)
+  }
+
+  end = if rng.chance(0.5) { "\n" } else { "\r\n" }
+  mark = if rng.chance(0.5) { "\u{feff}" } else { "" }
+  text = cells.map(row => row.join(",")).join(end) + end.repeat(rng.below(2))
+  (mark + text, first + 1)
+}
+
+test "in any file and any cells, quotes by themselves are refused at the first" (seed: Int)
+    with scenarios {
+  files = [
+    ("fares", `|Hall|Post|Farm|Spa/Post|100/Farm|300|"300"|""/Spa|500|"1,500"|200`),
+    ("trips", `from|to|trips|note/Hall|Spa|10|""/Farm|Post|"1,070"|x/Spa|Farm|9|"""old"", 2"`),
+    ("kept", `why|from|to/"a, b"|Hall|Post/|Post|Hall/x|Farm|Spa`),
+    ("placed", `stop|hamlet|note/Hall|Town|x/Post|"Town"|" "/Spa||x`),
+  ]
+  slipped = each(0..4)
+  with_tool(() => {
+    var refusal = CommandResult {}
+    for at, (name, layout) in files {
+      write_file(name, layout.replace("|", ",").replace("/", "\n"))
+      if at == slipped {
+        rows = layout.split('/').map(row => row.split('|').map(cell => copy cell))
+        (text, line) = with_lone_quotes(rows, seed)
+        write_file(name, text)
+        refusal = ditto_quote(name, line)
+      }
+    }
+
+    expect run_command(
+      "fares --ridership trips --protected kept --placed placed --zones 4 --out plan"
+    ) == refusal
+    expect not was_anything_written()
+  })
 }
 
 // What goes between a cell's quotes.

@@ -44,3 +44,25 @@ test "a full row is refused if a number loses its quotes, whichever cells are bl
   expect read(text).rows[0].cells.has("1,200")
   expect read(text.replace(`"`, "")) fails Problem { line: some(2), .. }
 }
+
+test "every row is read, unless a quoted cell begins with a comma or a line break" (
+  choices: List<List<u8>>,
+) {
+  pieces = ",\n\" \u{3000}a".char_list()
+  var text = "name,note", line = 2, rows = List<Row>(), first_ditto: Int? = none
+  for note in choices.map(picks => picks.map(at => pieces[Int(at) % pieces.size].text()).join("")) {
+    start = note.replace(" ", "").replace("\u{3000}", "")
+    if first_ditto is none and start.get(0) is some(',' | '\n') { first_ditto = line }
+    text.add("\nx,\"" + note.replace(`"`, `""`) + `"`)
+    trimmed = unicode.trim(note)
+    rows.push(Row { line, cells: if trimmed.is_empty() { ["x"] } else { ["x", trimmed] } })
+    line += 1 + note.count("\n")
+  }
+
+  read_rows = read(text).rows catch problem {
+    expect problem.line == first_ditto and problem.message.contains("ditto")
+    return
+  }
+
+  expect first_ditto is none and read_rows == rows
+}
