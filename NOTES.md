@@ -73,12 +73,14 @@ None.
 - A comma in a number needs quotes, as a spreadsheet gives it. A row with more cells than the first is
   refused, even if the extra ones are blank. So is a fare of ¥1 to ¥9 that could be the start of the
   next cell's, as in 1,200, unless it's written as 1円.
+- In the rule about quotes, a tab or a full-width space is a space, and the end of the file ends a line.
 - Names match whatever their case, the spaces around them or the width of their characters. They're
   written as the top of the fare table spells them, with a ' before one that a spreadsheet would run
   as a formula.
 - `--placed` takes that ' off again, so `'=A` and `=A` are one zone, hamlet or stop. If a village has
   both as stops, the one called `'=A` has to be written `''=A`, as zones.csv has it. A zone that's
-  typed as `'01`, in the way of spreadsheets, is called `01`.
+  typed as `'01`, in the way of spreadsheets, is called `01`. One that would then begin with a comma
+  keeps a `'`, as `',1` does, or zones.csv would be refused for a ditto mark.
 - `--out` is refused if it's `.` or a link, or if the folder above it doesn't exist. An empty folder is
   replaced by a new one of the same name.
 - A fare may be at most ¥1,000,000,000, and a year's trips may add up to at most 1,000,000,000, so that

@@ -1042,6 +1042,16 @@ test "in any file and any cells, quotes by themselves are refused at the first" 
   })
 }
 
+test "a zone that begins with a comma once its guard is off still reads back" with scenarios {
+  with_tool(() => {
+    write_file("placed", "stop,zone\nFarm,\"{each("',1", "' ,1", "'\t,x", "'\n,x")}\"\n")
+    inputs = "fares --ridership trips --zones 3"
+    expect run_command("{inputs} --placed placed --out plan").exit_code == 0
+    expect run_command("{inputs} --placed plan/zones.csv --out again").exit_code == 0
+    expect_the_same_files("plan", "again")
+  })
+}
+
 // What goes between a cell's quotes.
 fn awkward_text(choices: [u8]) -> Text {
   pieces = "'=＝-ー+@,;\"\n\r\t \u{200b}1０a".char_list()
@@ -1057,6 +1067,13 @@ test "whatever a stop and a zone are called, zones.csv reads back" (stop: List<u
     write_file("placed", "stop,zone\nFarm,\"{typed_zone}\"\n")
     inputs = "fares --ridership trips --zones 3"
     ran = run_command("{inputs} --placed placed --out plan")
+    for (cell, file, line) in [(typed_stop, "fares", 1), (typed_zone, "placed", 2)] {
+      if cell.trim_chars(ascii_set(" \t")).get(0) is some(',' | '\r' | '\n') {
+        expect ran == ditto_quote(file, line)
+        return
+      }
+    }
+
     if ran.stderr.ends_with("is a ditto mark, so write the name out\n") {
       expect typed_zone.replace("\u{200b}", "").trim_chars(ascii_set("' \t\r\n")) == `""`
       return

@@ -68,7 +68,7 @@ fn name_in(row: Row, at: Size?, edit spellings: Spellings) -> Text? {
 
   claim every key, spelling in old spellings { spellings.get(key) == spelling }
 
-  name = copy unicode.trim(csv.unescape_formula(row.cell(try at)))
+  name = unguarded(row.cell(try at))
   visible = visible_part(name)
   if sheet.is_blank_or_dash(visible) { return none }
   if ditto_keys.has(sheet.name_key(visible)) {
@@ -76,6 +76,13 @@ fn name_in(row: Row, at: Size?, edit spellings: Spellings) -> Text? {
   }
 
   spellings.get_or_insert(sheet.name_key(name), name)
+}
+
+// A name keeps its guard before a comma. Otherwise zones.csv would have a quote and then a comma,
+// and be refused for a ditto mark.
+fn unguarded(cell: Str) -> Text {
+  name = copy unicode.trim(csv.unescape_formula(cell))
+  if name.starts_with(",") { "'{name}" } else { name }
 }
 
 // What a spreadsheet would show of a name whose guard is off. It hides a leading ' that guards no

@@ -18,10 +18,11 @@ pub fn Row.problem(self, message: Str) -> Problem { Problem { line: @line, messa
 // Trims each cell, and leaves out the blank rows and trailing blank cells that spreadsheets add.
 pub fn read(bytes: [u8]) -> Sheet {
   text = bytes.utf8() else fail Problem { message: "this isn't UTF-8. Save it as \"CSV UTF-8\"" }
-  var rows = filled_rows(text) catch e {
+  var (rows, ditto) = rows_before_ditto(text) catch e {
     fail Problem { line: e.line, message: "{e.kind.message()}" }
   }
 
+  if ditto is some(problem) { fail problem }
   if rows.is_empty() { fail Problem { message: "the file is empty" } }
   header = rows.remove(0)
 
@@ -31,6 +32,37 @@ pub fn read(bytes: [u8]) -> Sheet {
   }
 
   Sheet { header: header.unpadded(), rows: rows.map(row => row.unpadded()) }
+}
+
+// CSV takes a quote that's typed for "the same as above" to open a cell, which swallows every row
+// up to the next one. So reading stops at the row that has one.
+fn rows_before_ditto(text: Str) -> (List<Row>, Problem?) {
+  at = find_ditto_cell(text) else return (filled_rows(text), none)
+  var rows = filled_rows(text[..at] + "ditto")
+  _ = rows.pop()
+  message = `a quote here may be a "ditto" mark, so write the text out`
+  (rows, Problem { line: text[..at].count("\n") + 1, message })
+}
+
+fn find_ditto_cell(text: Str) -> Size? {
+  var cell_start = text.size - text.trim_prefix("\u{feff}").size, is_quoted = false
+  for at, byte in text.bytes {
+    if at == cell_start and starts_with_ditto(text[at..]) { return at }
+    if byte == '"' { is_quoted = not is_quoted }
+    if byte is ',' | '\n' and not is_quoted { cell_start = at + 1 }
+  }
+
+  none
+}
+
+// Whether there's a quote, and then a comma or the end of the line, apart from spaces.
+fn starts_with_ditto(text: Str) -> Bool {
+  after_spaces(text).strip_prefix(`"`) is some(rest)
+    and after_spaces(rest).get(0) is none | some(',' | '\r' | '\n')
+}
+
+fn after_spaces(text: Str) -> Str {
+  unicode.split_prefix_where(text, c => c.is_space() and c is not '\r' | '\n').1
 }
 
 fn filled_rows(text: Str) -> List<Row> {
