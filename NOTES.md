@@ -74,6 +74,7 @@ None.
   refused, even if the extra ones are blank. So is a fare of ¥1 to ¥9 that could be the start of the
   next cell's, as in 1,200, unless it's written as 1円.
 - In the rule about quotes, a tab or a full-width space is a space, and the end of the file ends a line.
+  A file is read up to the row with such a quote, so a mistake in an earlier row is reported first.
 - Names match whatever their case, the spaces around them or the width of their characters. They're
   written as the top of the fare table spells them, with a ' before one that a spreadsheet would run
   as a formula.

@@ -28,6 +28,7 @@ const words_for_free: List<Text> = ["free", "無料"]
 
 pub fn FareTable.read(bytes: [u8]) -> FareTable {
   claim if succeeds { result.stops.size >= 2 }
+  claim if succeeds and sheet.read(bytes) returns grid { grid.ditto is none }
 
   // The app has one price for both ways, so a free way back makes a paid journey free too. That
   // only happens where the village wrote the word.
@@ -51,6 +52,7 @@ pub fn FareTable.read(bytes: [u8]) -> FareTable {
     }
   }
 
+  grid.check_is_whole()
   fares.check_corner(grid.header)
   if fares.stops.size < 2 { fail too_few }
   fares.check_zeros()

@@ -13,7 +13,7 @@ pub fn read_ridership(bytes: [u8], fares: FareTable, edit journeys: [Journey]) {
 
   // A journey's trips are the total of the rows that name it.
   claim if succeeds and sheet.read(bytes) returns list {
-    every journey in journeys {
+    list.ditto is none and every journey in journeys {
       journey.trips == list.rows.sum(row => trips_for(row, list.header, fares, journey.ends()))
     }
   }
@@ -43,6 +43,7 @@ pub fn read_ridership(bytes: [u8], fares: FareTable, edit journeys: [Journey]) {
     trips_by_ends.get_or_insert(ends, 0) += trips
   }
 
+  list.check_is_whole()
   for edit journey in journeys {
     journey.trips = trips_by_ends.get((journey.from, journey.to)) else 0
   }
@@ -56,7 +57,7 @@ pub fn read_protected(bytes: [u8], fares: FareTable, edit journeys: [Journey]) {
 
   // A journey is protected just when a row names it.
   claim if succeeds and sheet.read(bytes) returns list {
-    every journey in journeys {
+    list.ditto is none and every journey in journeys {
       journey.is_protected
         == any row in list.rows { names(row, list.header, fares, journey.ends()) }
     }
@@ -76,6 +77,7 @@ pub fn read_protected(bytes: [u8], fares: FareTable, edit journeys: [Journey]) {
     _ = protected.add(ends)
   }
 
+  list.check_is_whole()
   for edit journey in journeys {
     journey.is_protected = protected.has((journey.from, journey.to))
   }

@@ -527,6 +527,24 @@ test "a protected journey isn't lost between two quotes that were meant as ditto
   })
 }
 
+test "a mistake before a quote by itself is the one that's named" with scenarios {
+  (file, text) = each(
+    ("fares", ",Hall,Post\nPost,ten\nHall,\"\n"),
+    ("trips", "from,to,trips\nHall,Spa,ten\nSpa,Hall,\"\n"),
+    ("kept", "from,to\nHall,Sap\nSpa,\"\n"),
+    ("kept", "from,to\nHall,Spa,Farm\nSpa,\"\n"),
+    ("kept", "from,to\nHall,S\"pa\nS\"pa,\"\n"),
+    ("placed", "stop,hamlet\nPost,同上\nSpa,\"\n"),
+  )
+  with_tool(() => {
+    write_file(file, text)
+    ran = run_command(
+      "fares --ridership trips --protected kept --placed placed --zones 4 --out plan"
+    )
+    expect ran.exit_code == 2 and ran.stderr.starts_with("fare-zones: {file}, line 2: ")
+  })
+}
+
 test "a note may have a comma, a line break, a ditto mark or nothing between its quotes"
     with scenarios {
   with_example(() => {

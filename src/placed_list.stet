@@ -16,6 +16,7 @@ const ditto_keys: List<Text> = ["\u{3003}", "同上", "ditto", `"`, "\u{201d}"]
 // Fails at the first row that's at fault.
 pub fn read(bytes: [u8], fares: FareTable, limit: ZoneLimit) -> Placing {
   claim if succeeds { result.is_for(fares.stops.size, limit) }
+  claim if succeeds and sheet.read(bytes) returns list { list.ditto is none }
 
   list = sheet.read(bytes)
   stop_column = column(list.header, "stop")
@@ -55,6 +56,7 @@ pub fn read(bytes: [u8], fares: FareTable, limit: ZoneLimit) -> Placing {
     places[stop] = place
   }
 
+  list.check_is_whole()
   Placing { places, zone_names: zones.values() }
 }
 

@@ -6,7 +6,14 @@ import unicode
 pub data Problem { line: Size? = none, message: Text }
 
 pub data Row { line: Size, cells: List<Text> }
-pub data Sheet { header: Row, rows: List<Row> }
+
+// The rows stop short at a quote that may be a ditto mark. A reader looks for its own mistakes in
+// them, which come earlier in the file, and then has to call `check_is_whole`.
+pub data Sheet { header: Row, rows: List<Row>, ditto: Problem? = none }
+
+pub fn Sheet.check_is_whole(self) {
+  if @ditto is some(problem) { fail problem }
+}
 
 // A cell past the end of the row is blank.
 pub fn Row.cell(self, column: Size) -> Str {
@@ -22,8 +29,7 @@ pub fn read(bytes: [u8]) -> Sheet {
     fail Problem { line: e.line, message: "{e.kind.message()}" }
   }
 
-  if ditto is some(problem) { fail problem }
-  if rows.is_empty() { fail Problem { message: "the file is empty" } }
+  if rows.is_empty() { fail ditto else Problem { message: "the file is empty" } }
   header = rows.remove(0)
 
   // An unquoted 1,200 moves the rest of its row along, so even an extra cell that's blank counts.
@@ -31,7 +37,7 @@ pub fn read(bytes: [u8]) -> Sheet {
     fail row.problem("this row has more cells than the first row")
   }
 
-  Sheet { header: header.unpadded(), rows: rows.map(row => row.unpadded()) }
+  Sheet { header: header.unpadded(), rows: rows.map(row => row.unpadded()), ditto }
 }
 
 // CSV takes a quote that's typed for "the same as above" to open a cell, which swallows every row

@@ -49,7 +49,7 @@ test "every row is read, unless a quoted cell begins with a comma or a line brea
   choices: List<List<u8>>,
 ) {
   pieces = ",\n\" \u{3000}a".char_list()
-  var text = "name,note", line = 2, rows = List<Row>(), first_ditto: Int? = none
+  var text = "name,note", line = 2, rows = List<Row>(), first_ditto: Size? = none
   for note in choices.map(picks => picks.map(at => pieces[Int(at) % pieces.size].text()).join("")) {
     start = note.replace(" ", "").replace("\u{3000}", "")
     if first_ditto is none and start.get(0) is some(',' | '\n') { first_ditto = line }
@@ -59,10 +59,11 @@ test "every row is read, unless a quoted cell begins with a comma or a line brea
     line += 1 + note.count("\n")
   }
 
-  read_rows = read(text).rows catch problem {
-    expect problem.line == first_ditto and problem.message.contains("ditto")
-    return
-  }
+  found = read(text)
+  expect found.ditto?.line == first_ditto
+  expect found.rows == rows.filter(row => row.line < (first_ditto else line))
+}
 
-  expect first_ditto is none and read_rows == rows
+test "a ditto mark's line is its own, even if its row began on an earlier one" {
+  expect read("a,b\n\"x\ny\",\"\n").ditto?.line == 3
 }
