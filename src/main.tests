@@ -575,6 +575,15 @@ test "a note may have a comma, a line break, a ditto mark or nothing between its
   })
 }
 
+test "a misspelled column of hamlets isn't ignored" with scenarios {
+  with_example(() => {
+    expect run_placed("stop,zone,hamlets\n上野,,里\n下野,,里\n") == bad_input(
+      `placed, line 1: the heading "hamlets" may be misspelled. The right one is "hamlet"`
+    )
+    expect not was_anything_written()
+  })
+}
+
 fn with_odd_fares(scene: fn()) {
   fares = """
     ,役場,診療所,上野,下野,温泉,駅
