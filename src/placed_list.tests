@@ -109,6 +109,54 @@ test "a name has no spaces around it once its guard is off, so zones.csv reads b
   expect read_text("stop,zone\nHall,' 1").zone_names == ["1"]
 }
 
+table Column | spellings: List<Text> {
+  zone       | ["zone", "Zone", "ＺＯＮＥ"]
+  hamlet     | ["hamlet", "HAMLET", "ｈａｍｌｅｔ"]
+}
+
+// A column's name, with or without something before it or after it.
+type Heading = exact(Column, u8) | longer(Column, u8, u8) | other(Column)
+
+fn Heading.text(self) -> Text {
+  match self {
+    :exact(column, at) => column.spellings[at % 3]
+    :longer(column, at, end) => column.spellings[at % 3] + ["s", " note", "_id", "名", "2"][end % 5]
+    :other(column) => "old {column.name}"
+  }
+}
+
+test "a column that begins like a missing one is refused, and any other is read or ignored" (
+  headings: [Heading; 3],
+) {
+  text = "stop,{headings.map(heading => heading.text()).join(",")}\nHall,0,1,2"
+  var read_at = Map<Column, Text>(), suspects = List<Text>(), has_twins = false
+  for at, heading in headings {
+    if heading is :exact(column, _) {
+      has_twins = has_twins or read_at.has(column)
+      read_at[column] = "{at}"
+    }
+  }
+
+  for heading in headings {
+    if heading is :longer(column, _, _) and not read_at.has(column) {
+      suspects.push(
+        "1: the heading \"{heading.text()}\" may be misspelled. The right one is \"{column.name}\""
+      )
+    }
+  }
+
+  if has_twins {
+    expect problem_in(text).starts_with("1: two columns are called")
+  } else if not suspects.is_empty() {
+    expect suspects.has(problem_in(text))
+  } else if read_at.is_empty() {
+    expect problem_in(text) == `1: no column is called "zone" or "hamlet"`
+  } else {
+    expect read_text(text).places[0]
+      == Place { zone: read_at.get(:zone), hamlet: read_at.get(:hamlet) }
+  }
+}
+
 test "each mistake is named, with its line" {
   expect problem_in("zone,hamlet") == `1: no column is called "stop"`
   expect problem_in("stop,zones") == `1: no column is called "zone" or "hamlet"`
