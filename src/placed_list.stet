@@ -22,6 +22,8 @@ pub fn read(bytes: [u8], fares: FareTable, limit: ZoneLimit) -> Placing {
   stop_column = column(list.header, "stop")
   (zone_column, hamlet_column) =
     (optional_column(list.header, "zone"), optional_column(list.header, "hamlet"))
+  if zone_column is none { check_not_misspelled(list.header, "zone") }
+  if hamlet_column is none { check_not_misspelled(list.header, "hamlet") }
   if zone_column is none and hamlet_column is none {
     fail list.header.problem(`no column is called "zone" or "hamlet"`)
   }
@@ -58,6 +60,12 @@ pub fn read(bytes: [u8], fares: FareTable, limit: ZoneLimit) -> Placing {
 
   list.check_is_whole()
   Placing { places, zone_names: zones.values() }
+}
+
+// Other columns are ignored, so a slip in the heading of one that's optional would go unnoticed.
+fn check_not_misspelled(header: Row, missing: Str) {
+  heading = header.cells.first_where(cell => sheet.name_key(cell).starts_with(missing)) else return
+  fail header.problem("the heading \"{heading}\" may be misspelled. The right one is \"{missing}\"")
 }
 
 // Returns none for a blank cell, or if there's no such column.

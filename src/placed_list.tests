@@ -159,7 +159,9 @@ test "a column that begins like a missing one is refused, and any other is read 
 
 test "each mistake is named, with its line" {
   expect problem_in("zone,hamlet") == `1: no column is called "stop"`
-  expect problem_in("stop,zones") == `1: no column is called "zone" or "hamlet"`
+  expect problem_in("stop,area") == `1: no column is called "zone" or "hamlet"`
+  expect problem_in("stop,zones")
+    == `1: the heading "zones" may be misspelled. The right one is "zone"`
   expect problem_in("stop,hamlet,Zone,zone") == `1: two columns are called "zone"`
   expect problem_in("stop,zone\nHal,")
     == `2: "Hal" isn't one of the stops along the top of the fare table`
