@@ -120,6 +120,42 @@ test "a 0 is a free ride if its way back is free or a dash" with scenarios {
   })
 }
 
+test "a free round trip stays free, and a 0 from a stop to itself is ignored" with scenarios {
+  with_tool(() => {
+    write_file("fares", ",A,B,C\nA,free\nB,200,0\nC,300,300\n")
+    write_file("trips", "from,to,trips\nA,B,50\nA,C,10\n")
+    stdout = """
+      3 stops in 3 groups with matching fares became 2 zones.
+      Cheaper journeys:   2 of 7
+      Protected journeys: 0 kept
+      Yearly cost:        ¥1,000 (income goes from ¥13,000 to ¥12,000)
+      No other choice of zones keeps the protected fares and loses less.
+
+      """
+    ran = run_command("fares --ridership trips --zones 2 --out plan")
+    expect lines_of("plan/prices.csv") == ["zone,1,2", "1,0,200", "2,200,300"]
+    expect ran == CommandResult { stdout } and zones_written() == ["1", "2", "2"]
+  })
+}
+
+test "a free round trip may have trips and be protected" with scenarios {
+  with_tool(() => {
+    write_file("fares", ",A,B,C\nA,無料\nB,200\nC,300,300\n")
+    write_file("trips", "from,to,trips\nA,A,30\nA,B,50\n")
+    write_file("kept", "from,to\nA,A\n")
+    stdout = """
+      3 stops in 3 groups with matching fares became 1 zone.
+      Cheaper journeys:   6 of 7
+      Protected journeys: 1 kept
+      Yearly cost:        ¥10,000 (income goes from ¥10,000 to ¥0)
+      No other choice of zones keeps the protected fares and loses less.
+
+      """
+    expect run_command("fares --ridership trips --protected kept --zones 1 --out plan")
+      == CommandResult { stdout }
+  })
+}
+
 test "nothing is written if the protected journeys don't fit" with scenarios {
   with_tool(() => {
     stderr = """
