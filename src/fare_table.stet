@@ -30,6 +30,11 @@ pub fn FareTable.read(bytes: [u8]) -> FareTable {
   claim if succeeds { result.stops.size >= 2 }
   claim if succeeds and sheet.read(bytes) returns grid { grid.ditto is none }
 
+  // A ride that the file calls free is read as free, wherever its cell is.
+  claim if succeeds and sheet.read(bytes) returns grid {
+    every row in grid.rows { result.has_free_rides_of(row) }
+  }
+
   // The app has one price for both ways, so a free way back makes a paid journey free too. That
   // only happens where the village wrote the word.
   claim if succeeds {
@@ -57,6 +62,12 @@ pub fn FareTable.read(bytes: [u8]) -> FareTable {
   if fares.stops.size < 2 { fail too_few }
   fares.check_zeros()
   fares
+}
+
+spec fn FareTable.has_free_rides_of(self, row: Row) -> Bool {
+  @stop_in(row, 0) returns from and every at in 1..row.cells.size {
+    if parse_cell(row.cells[at]) is some(:free) { @cell(from, at - 1) is :free }
+  }
 }
 
 fn FareTable.add_stop(edit self, name: Str, header: Row) {
@@ -170,6 +181,15 @@ pub fn FareTable.journeys(self) -> List<Journey> {
   claim if succeeds { village.connect(result, @stops.size) }
   claim if succeeds {
     every journey in result { @fare(journey.from, journey.to) == journey.fare }
+  }
+
+  // No cell's fare is left out, even from a stop to itself.
+  claim if succeeds {
+    every from in 0..@stops.size {
+      every to in 0..@stops.size {
+        if @cell(from, to).fare() is some(fare) { result.has(Journey { from, to, fare }) }
+      }
+    }
   }
 
   var journeys = List<Journey>()

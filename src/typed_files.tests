@@ -18,10 +18,9 @@ const spellings: List<(Text, Text)> = [
   ("200", "２００"),
 ]
 
-// A random village that a fare table can describe, with awkward names and fares that need commas.
+// A random village with awkward names and fares that need commas.
 pub fn typable_village(size: Int, seed: Int) -> Village {
   journeys = random_village(size, seed).journeys
-    .filter(journey => journey.from != journey.to or journey.fare > 0)
     .map(journey => Journey { ..journey, fare: journey.fare * 5, trips: journey.trips * 30 })
 
   Village {
@@ -114,9 +113,9 @@ fn fare_grid(village: Village, edit rng: random.Rng) -> Text {
     if fares.all(fare => fare is none) and rng.chance(0.5) { continue }
     var row: List<Text> = [typed_name(from, edit rng)]
     for to, cell in fares {
-      blanks: List<Text> = if from == to { ["", "-", "0", "free"] } else { ["", "", "-", "ー"] }
+      blanks: List<Text> = if from == to { ["", "-", "0"] } else { ["", "", "-", "ー"] }
       row.push(match cell {
-        some(0) if cells[to][from] is some(1..) => typed_free(edit rng)
+        some(0) if from == to or cells[to][from] is some(1..) => typed_free(edit rng)
         some(fare) => typed_fare(fare, edit rng)
         none => one_of(blanks, edit rng)
       })
@@ -125,8 +124,8 @@ fn fare_grid(village: Village, edit rng: random.Rng) -> Text {
     rows.push(row)
   }
 
-  // A lower half with a fare from a stop to itself is refused if it has a label.
-  may_have_label = village.journeys.all(journey => journey.from != journey.to)
+  // A lower half with a fare above 0 from a stop to itself is refused if it has a label.
+  may_have_label = village.journeys.all(journey => journey.from != journey.to or journey.fare == 0)
     or village.journeys.any(
       journey => journey.from < journey.to and cells[journey.from][journey.to] is not none
     )
