@@ -29,6 +29,7 @@ None.
     that isn't a multiple is refused with exit code 1. It's neither rounded nor kept as an odd price.
 16. Rounding never makes a ride free. A step above the lowest fare over ¥0 is a mistake, with exit code 2.
 17. A dash or a ditto mark in `--placed` never puts two stops in one zone.
+18. A ride that the table calls `free` is free in every plan, even from a stop to itself.
 
 ## Other rules that a user would notice
 - The app has one price for both ways. Where the old table differs by direction, the dearer way is cut
@@ -63,7 +64,7 @@ None.
 - Spaces, control characters and whatever Unicode calls default-ignorable are invisible in a zone or
   hamlet. A dash with only those around it is still blank, and so is a `'` by itself. A ditto
   mark is still one with those around it, or after a leading `'`.
-- A fare above 0 from a stop to itself is a journey like any other. A 0 or `free` there is ignored.
+- A fare above 0 from a stop to itself is a journey like any other.
 - If several zeros are refused, the message is about the first in the file.
 - `free` may be in capitals or in full-width letters, but takes no ¥ or 円.
 - A mistake in a row, such as an unknown stop or a fare that can't be read, is reported before a

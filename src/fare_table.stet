@@ -51,7 +51,9 @@ pub fn FareTable.read(bytes: [u8]) -> FareTable {
 
   // Too few stops is the cause of any mistake in the rows, but may be due to a missing corner.
   too_few = grid.header.problem("expected a corner cell and then two or more stops, between commas")
-  for row in grid.rows {
+  for at, row in grid.rows {
+    invariant every done in grid.rows[..at] { fares.has_free_rides_of(done) }
+
     fares.add_row(row) catch problem {
       fail if fares.stops.size < 2 { too_few } else { problem }
     }
@@ -65,6 +67,7 @@ pub fn FareTable.read(bytes: [u8]) -> FareTable {
 }
 
 spec fn FareTable.has_free_rides_of(self, row: Row) -> Bool {
+  opaque
   @stop_in(row, 0) returns from and every at in 1..row.cells.size {
     if parse_cell(row.cells[at]) is some(:free) { @cell(from, at - 1) is :free }
   }
@@ -82,10 +85,20 @@ fn FareTable.add_stop(edit self, name: Str, header: Row) {
 }
 
 fn FareTable.add_row(edit self, row: Row) {
+  claim if succeeds { @has_free_rides_of(row) }
+  claim every earlier: Row {
+    if (old self).has_free_rides_of(earlier) { @has_free_rides_of(earlier) }
+  }
+
   from = @stop_in(row, 0)
   if @rows.has(from) { fail row.problem("\"{@stops[from]}\" has two rows") }
   var cells = List<Cell>()
   for to, text in row.cells[1..] {
+    invariant cells.size == to
+    invariant every at in 1..to + 1 {
+      if parse_cell(row.cells[at]) is some(:free) { cells[at - 1] is :free }
+    }
+
     cell = parse_cell(text) else fail row.problem(
       "the fare to \"{@stops[to]}\" is \"{text}\", "
         + "which isn't a whole number of yen from 0 to {max_fare.with_commas()}"
@@ -101,7 +114,7 @@ fn FareTable.add_row(edit self, row: Row) {
     }
 
     // A 0 from a stop to itself only fills the diagonal. As a fare, it'd make its whole zone free.
-    cells.push(if from == to and cell.fare() == 0 { :blank } else { cell })
+    cells.push(if from == to and cell is :yen(0) { :blank } else { cell })
   }
 
   @rows[from] = FareRow { line: row.line, cells }

@@ -43,10 +43,10 @@ test "a fare from a stop to itself is a journey, unless it's 0" {
   expect fares_in(",A,B\nA,100,300\nB,,0\n") == [(0, 0, 100), (0, 1, 300), (1, 0, 300)]
 }
 
-test "the word for free is a fare of 0, which is ignored from a stop to itself" {
+test "the word for free is a fare of 0, even from a stop to itself" {
   free = each("free", "Free", "FREE", "Ｆｒｅｅ", "無料")
   expect fares_in(",A,B\nA,,300\nB,{free},\n") == [(0, 1, 300), (1, 0, 0)]
-  expect fares_in(",A,B\nA,{free},{free}\n") == [(0, 1, 0), (1, 0, 0)]
+  expect fares_in(",A,B\nA,{free},{free}\n") == [(0, 0, 0), (0, 1, 0), (1, 0, 0)]
 }
 
 expect parse_cell(each("¥free", "無料円", "free①", "free ride")) is none

@@ -110,7 +110,7 @@ test "a 0 is a free ride if its way back is free or a dash" with scenarios {
     write_file("trips", "from,to,trips\nB,C,10\nA,B,70\n")
     stdout = """
       3 stops in 2 groups with matching fares became 2 zones.
-      Cheaper journeys:   0 of 6
+      Cheaper journeys:   0 of 7
       Protected journeys: 0 kept
       Yearly cost:        ¥0 (income goes from ¥4,000 to ¥4,000)
       No other choice of zones keeps the protected fares and loses less.
