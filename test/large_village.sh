@@ -4,7 +4,7 @@ set -eu
 
 # Fares rise with distance, and one pair in 37 has a local discount. A tidy table is full, and the
 # same both ways. An untidy one is the lower half, with a few other fares for the way back, some fares
-# from a stop to itself, and some journeys' trips in a second row.
+# from a stop to itself, one of them free, and some journeys' trips in a second row.
 write_village() {
   awk -v untidy="$1" 'BEGIN {
     n = 300
@@ -16,7 +16,7 @@ write_village() {
       for (b = 0; b < n; b++) {
         distance = sqrt((a % 20 - b % 20) ^ 2 + (int(a / 20) - int(b / 20)) ^ 2)
         fare = 200 + 100 * int(distance / 3) - ((a * b + a + b) % 37 == 0 ? 50 : 0)
-        if (a == b) cell = !untidy ? "" : a % 10 == 3 ? 120 + a : a % 10 == 4 ? 0 : ""
+        if (a == b) cell = !untidy ? "" : a % 10 == 3 ? 120 + a : a % 10 == 4 ? 0 : a == 155 ? "free" : ""
         else if (untidy && b > a) cell = (a + 3 * b) % 101 == 0 ? fare + (a % 2 ? 30 : -30) : ""
         else cell = fare
         row = row "," cell
@@ -103,6 +103,7 @@ for untidy in 0 1; do
 done
 
 # The northern 200 stops are in hamlets of 2 by 2, and two of those and one other stop have a zone.
+# A few more have only dashes, which ask for nothing.
 awk 'BEGIN {
   print "stop,zone,hamlet"
   for (a = 0; a < 200; a++) {
@@ -110,6 +111,7 @@ awk 'BEGIN {
     print "停" a "," zone ",H" int(a % 20 / 2) "-" int(a / 40)
   }
   print "停290,South,"
+  for (a = 200; a < 290; a += 10) print "停" a ",-,ー"
 }' > placed.csv
 inputs="fares.csv --ridership ridership.csv --protected protected.csv --zones 8"
 "$PROGRAM" $inputs --placed placed.csv --out plan > summary
@@ -119,6 +121,7 @@ awk -F, '
   { sub(/\r$/, "") }
   FNR == 1 { next }
   FILENAME == "plan/zones.csv" { zone[$1] = $2; next }
+  $2 == "-" { next }
   $2 != "" && zone[$1] != $2 { print $1 " is not in its zone"; exit 1 }
   $3 in hamlet_zone && hamlet_zone[$3] != zone[$1] { print $3 " is split"; exit 1 }
   $3 != "" { hamlet_zone[$3] = zone[$1] }
