@@ -44,6 +44,8 @@ pub fn read(bytes: [u8]) -> Sheet {
 // up to the next one. So reading stops at the row that has one.
 fn rows_before_ditto(text: Str) -> (List<Row>, Problem?) {
   at = find_ditto_cell(text) else return (filled_rows(text), none)
+
+  // The word stands in for the quote, so that the row to drop is there even if it starts with it.
   var rows = filled_rows(text[..at] + "ditto")
   _ = rows.pop()
   message = `a quote here may be a "ditto" mark, so write the text out`
