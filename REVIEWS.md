@@ -96,3 +96,7 @@ Harmless:
   `--placed`.
 - A row copied from changes.csv into the protected list is refused if a stop has the ' that guards a name
   such as `@A`. Only `--placed` takes that off.
+
+## Since these reviews
+The ticket "Five faults" settled questions 1, 2, 6, 10 and 11, and README.md has the rules. The other six
+are still open.
