@@ -4,32 +4,29 @@
 None.
 
 ## Rules that must always hold
-1. No passenger pays more than before.
-2. Every fare is a whole number of yen.
-3. Each stop is in exactly one zone, and there are no more zones than the app allows.
-4. A protected journey keeps its exact fare, or the command says that it couldn't fit it.
-5. Every journey whose price changes is listed once, with what that costs the village in a year. Those
+1. No passenger pays more than before. So a ride that the table calls `free` is free in every plan, even
+   from a stop to itself.
+2. Every price is a whole number of yen and a multiple of the step, which is ¥1 without `--step`. No price
+   is a whole step or more below the lowest old fare between its zones.
+3. A paid ride is never made free by rounding, or just because its way back holds a 0. A step above the
+   lowest fare over ¥0 is a mistake, with exit code 2.
+4. Each stop is in exactly one zone, and there are no more zones than the app allows.
+5. In every plan written, each hamlet is whole, and each stop given a named zone is in that zone. Different
+   names are different zones. A dash or a ditto mark in `--placed` never puts two stops in one zone.
+6. A protected journey keeps its exact fare, or the command refuses with exit code 1. It never gives way to
+   the placed stops, nor they to it. A protected fare that isn't a multiple of the step is neither rounded
+   nor kept as an odd price.
+7. A refusal writes nothing, so a plan that breaks a promise can't be loaded into the app. It names at least
+   one journey. Each is protected and would be cut, for the reason given.
+8. Every journey whose price changes is listed once, with what that costs the village in a year. Those
    costs add up to the summary's, which is the old income less the new.
-6. No price is a whole step or more below the lowest old fare between its zones. Without `--step`, the
-   step is ¥1.
-7. The zones, prices and changes in a folder are from one run, and no file of the village's is
-   overwritten.
-8. A refusal names at least one journey. Each is protected and would be cut, for the reason given.
-9. A journey that the table prices above ¥0 is never made free just because its way back holds a 0.
-10. A half table with no free rides is always refused if its corner cell is left out, unless it has
-    `free` or a fare above 0 from a stop to itself. Such a table can be the same file as a full one with
-    a label, as `A,B,C` / `B,200,300` / `C,300,400` is, and is then read that way.
-11. Nothing is written on a refusal, so a plan that breaks a promise can't be loaded into the app.
-12. In every plan written, each hamlet is whole, and each stop given a named zone is in that zone.
-    Different names are different zones.
-13. Any plan's own zones.csv, given back unedited as `--placed` with the same other inputs, gives the
-    same three files.
-14. Protected fares never give way to the placed stops, nor the placed stops to them.
-15. With `--step`, every price in prices.csv is a multiple of the step. So by rule 4, a protected fare
-    that isn't a multiple is refused with exit code 1. It's neither rounded nor kept as an odd price.
-16. Rounding never makes a ride free. A step above the lowest fare over ¥0 is a mistake, with exit code 2.
-17. A dash or a ditto mark in `--placed` never puts two stops in one zone.
-18. A ride that the table calls `free` is free in every plan, even from a stop to itself.
+9. The zones, prices and changes in a folder are from one run, and no file of the village's is overwritten.
+10. A half table is always refused if its corner cell is left out, unless it has a free ride, `free` or a
+    fare above 0 from a stop to itself, or a way back filled in. Such a table can be the same file as one
+    with a label, and is then read that way. `A,B,C / B,200,300 / C,300,400` is one, and
+    `A,B,C,D / B,200,,450 / C,300,400 / D,500,600,700` is another, where a `/` stands for a new line.
+11. Any plan's own zones.csv, given back unedited as `--placed` with the same other inputs, gives the same
+    three files.
 
 ## Other rules that a user would notice
 - The app has one price for both ways. Where the old table differs by direction, the dearer way is cut
