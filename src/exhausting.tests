@@ -1,8 +1,6 @@
 import ./samples {
-  FewStops, are_apart, each_stop_alone, model_least_loss, model_loss, random_village,
+  FewStops, FewZones, are_apart, each_stop_alone, model_least_loss, model_loss, random_village,
 }
-
-type FewZones = Int where 1 <= it <= 4
 
 // The other searches usually hand this one the best layout already, so here it gets the worst.
 // Returns whether it's sure of its answer, which then has to be the best.

@@ -1,13 +1,9 @@
 import ./samples { FewStops, characters_where }
+import ./sheet { problem_in }
 import ./typed_files { Half, half_table, typable_village, type_in }
 
 fn fares_in(text: Str) -> List<(Int, Int, Int)> {
   FareTable.read(text).journeys().map(journey => (journey.from, journey.to, journey.fare))
-}
-
-fn problem_in(text: Str) -> Text {
-  _ = fares_in(text) catch e { return "{e.line else 0}: {e.message}" }
-  "no problem"
 }
 
 fn stray_zero(line: Int, from: Str, to: Str, back: Int) -> Text {
@@ -31,12 +27,14 @@ test "a fare may differ by direction, or be free" {
 test "a 0 is a free ride unless the way back has to be paid for" {
   zero = each("0", "00", "¥0", "０円")
   expect fares_in(",A,B\nA,,{zero}\nB,{each("0", "free", "", "-")}\n") == [(0, 1, 0), (1, 0, 0)]
-  expect problem_in(",A,B\nA,,{zero}\nB,1\n") == stray_zero(2, "A", "B", 1)
+  expect problem_in(() => fares_in(",A,B\nA,,{zero}\nB,1\n")) == stray_zero(2, "A", "B", 1)
 }
 
 test "the message is about the first stray 0 in the file" {
-  expect problem_in(",A,B,C\nC,0,0\nA,,0,300\nB,200,,400\n") == stray_zero(2, "C", "A", 300)
-  expect problem_in(",A,B,C\nA,0,free,0\n\nB,200,0,0\nC,0,400\n") == stray_zero(4, "B", "C", 400)
+  expect problem_in(() => fares_in(",A,B,C\nC,0,0\nA,,0,300\nB,200,,400\n"))
+    == stray_zero(2, "C", "A", 300)
+  expect problem_in(() => fares_in(",A,B,C\nA,0,free,0\n\nB,200,0,0\nC,0,400\n"))
+    == stray_zero(4, "B", "C", 400)
 }
 
 test "a fare from a stop to itself is a journey, unless it's 0" {
@@ -97,7 +95,7 @@ test "a lower half with a fare from a stop to itself can't have a label" {
     "A,B,C\nB,free\nC,0,400\n",
     "A,B,C,D\nB,1\nC,300\nD,400,500,0\n",
   )
-  expect problem_in("\n{text}")
+  expect problem_in(() => fares_in("\n{text}"))
     == `2: the first cell, "A", could be a stop or a label. `
       + "Either put a blank corner cell before it if it's a stop, or empty it if it's a label"
 }
@@ -118,14 +116,15 @@ test "a low fare isn't taken for the start of the next one" {
 }
 
 test "each mistake in a table is named, with its line" {
-  expect problem_in(each(",A\nA,\n", ",A\nA,100\n", "stop,A\nA,0\n", ";A;B\nB;200\n"))
-    == "1: expected a corner cell and then two or more stops, between commas"
-  expect problem_in(",A,,B\n") == "1: column 3 has no stop name"
-  expect problem_in(",A,Ａ\n") == `1: "Ａ" has two columns`
-  expect problem_in(",A,B\nA,,1\nA,,2\n") == `3: "A" has two rows`
-  expect problem_in(",A,B\nZ,,1\n")
+  expect problem_in(
+    () => fares_in(each(",A\nA,\n", ",A\nA,100\n", "stop,A\nA,0\n", ";A;B\nB;200\n"))
+  ) == "1: expected a corner cell and then two or more stops, between commas"
+  expect problem_in(() => fares_in(",A,,B\n")) == "1: column 3 has no stop name"
+  expect problem_in(() => fares_in(",A,Ａ\n")) == `1: "Ａ" has two columns`
+  expect problem_in(() => fares_in(",A,B\nA,,1\nA,,2\n")) == `3: "A" has two rows`
+  expect problem_in(() => fares_in(",A,B\nZ,,1\n"))
     == `2: "Z" isn't one of the stops along the top of the fare table`
-  expect problem_in(",A,B\nA,,99.5\n")
+  expect problem_in(() => fares_in(",A,B\nA,,99.5\n"))
     == `2: the fare to "B" is "99.5", which isn't a whole number of yen from 0 to 1,000,000,000`
-  expect problem_in(",A,B,C\nA,,1,2\n") == `0: there's no fare between "B" and "C"`
+  expect problem_in(() => fares_in(",A,B,C\nA,,1,2\n")) == `0: there's no fare between "B" and "C"`
 }

@@ -1,14 +1,11 @@
+import ./sheet { problem_in }
+
 fn journeys_with(ridership: Str, protected: Str = "from,to") -> List<Journey> {
   fares = FareTable.read(",Hall,Clinic\nHall,,300")
   var journeys = fares.journeys()
   read_ridership(ridership, fares, edit journeys)
   read_protected(protected, fares, edit journeys)
   journeys
-}
-
-fn problem_in(ridership: Str, protected: Str = "from,to") -> Text {
-  _ = journeys_with(ridership, protected) catch e { return "{e.line else 0}: {e.message}" }
-  "no problem"
 }
 
 test "rows for a journey add up, whatever the order of the columns" {
@@ -25,20 +22,24 @@ test "a listed journey is protected, even if it's listed twice" {
 }
 
 test "each mistake in the ridership is named, with its line" {
-  expect problem_in("from,to") == `1: no column is called "trips"`
-  expect problem_in("from,to,trips,Trips") == `1: two columns are called "trips"`
-  expect problem_in("from,to,trips\nHall,Clinic,-1") == `2: "-1" isn't a whole number of trips`
-  expect problem_in("from,to,trips\nHall,Clinic") == `2: "" isn't a whole number of trips`
-  expect problem_in("from,to,trips\nHall,Hall,1")
+  expect problem_in(() => journeys_with("from,to")) == `1: no column is called "trips"`
+  expect problem_in(() => journeys_with("from,to,trips,Trips"))
+    == `1: two columns are called "trips"`
+  expect problem_in(() => journeys_with("from,to,trips\nHall,Clinic,-1"))
+    == `2: "-1" isn't a whole number of trips`
+  expect problem_in(() => journeys_with("from,to,trips\nHall,Clinic"))
+    == `2: "" isn't a whole number of trips`
+  expect problem_in(() => journeys_with("from,to,trips\nHall,Hall,1"))
     == `2: the fare table has no fare from "Hall" to "Hall"`
-  expect problem_in("from,to,trips\nHall,Clinic,1000000000\nClinic,Hall,1")
+  expect problem_in(() => journeys_with("from,to,trips\nHall,Clinic,1000000000\nClinic,Hall,1"))
     == "3: the trips add up to more than 1,000,000,000"
 }
 
 test "a protected journey is never dropped in silence" {
-  expect problem_in("from,to,trips", "Hall,Clinic") == `1: no column is called "from"`
-  expect problem_in("from,to,trips", "from,to\nHall,Clinc")
+  expect problem_in(() => journeys_with("from,to,trips", "Hall,Clinic"))
+    == `1: no column is called "from"`
+  expect problem_in(() => journeys_with("from,to,trips", "from,to\nHall,Clinc"))
     == `2: "Clinc" isn't one of the stops along the top of the fare table`
-  expect problem_in("from,to,trips", "from,to\nHall,Hall")
+  expect problem_in(() => journeys_with("from,to,trips", "from,to\nHall,Hall"))
     == `2: the fare table has no fare from "Hall" to "Hall"`
 }

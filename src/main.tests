@@ -4,7 +4,7 @@ import random
 import server/scenarios {
   CommandResult, check_all_or_nothing, check_concurrent, run_command, write_file,
 }
-import ./samples { FewStops, each_stop_alone, model_fare, model_least_loss, model_loss }
+import ./samples { FewStops, FewZones, each_stop_alone, model_fare, model_least_loss, model_loss }
 import ./typed_files { typable_village, type_in }
 import ./village { Journey }
 
@@ -1026,8 +1026,6 @@ fn expect_the_models_answer(village: Village, limit: Int, seed: Int) {
     }
   })
 }
-
-type FewZones = Int where 1 <= it <= 4
 
 test "however a village is typed in, the files and the summary are the model's" (
   size: FewStops,

@@ -1,8 +1,7 @@
-import ./samples { each_stop_alone, model_loss, random_village, village_of }
+import ./samples { FewZones, each_stop_alone, model_loss, random_village, village_of }
 import ./village { Village }
 
 type SomeStops = Int where 2 <= it <= 9
-type FewZones = Int where 1 <= it <= 4
 
 expect numbered_in_order([7, 2, 7, 5]) == [0, 1, 0, 2]
 

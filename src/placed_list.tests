@@ -1,13 +1,9 @@
 import ./samples { characters_where }
+import ./sheet { problem_in }
 import ./typed_files { csv_line, dashes }
 
 fn read_text(text: Str, limit: ZoneLimit = 2) -> Placing {
   read(text, FareTable.read(",Hall,Farm,@Home,'Bay,'=Mill"), limit)
-}
-
-fn problem_in(text: Str, limit: ZoneLimit = 2) -> Text {
-  _ = read_text(text, limit) catch e { return "{e.line else 0}: {e.message}" }
-  "no problem"
 }
 
 test "names match as stops' do, and are kept as they were first spelled" {
@@ -91,7 +87,8 @@ test "the first ditto mark in a zone or a hamlet is refused, and one in a note i
 
   for at, (zone, hamlet, _) in rows {
     mark = if zone is :ditto(..) { zone } else if hamlet is :ditto(..) { hamlet } else { continue }
-    expect problem_in(text) == "{at + 2}: \"{mark.text()}\" is a ditto mark, so write the name out"
+    expect problem_in(() => read_text(text))
+      == "{at + 2}: \"{mark.text()}\" is a ditto mark, so write the name out"
     return
   }
 
@@ -146,11 +143,11 @@ test "a column that begins like a missing one is refused, and any other is read 
   }
 
   if has_twins {
-    expect problem_in(text).starts_with("1: two columns are called")
+    expect problem_in(() => read_text(text)).starts_with("1: two columns are called")
   } else if not suspects.is_empty() {
-    expect suspects.has(problem_in(text))
+    expect suspects.has(problem_in(() => read_text(text)))
   } else if read_at.is_empty() {
-    expect problem_in(text) == `1: no column is called "zone" or "hamlet"`
+    expect problem_in(() => read_text(text)) == `1: no column is called "zone" or "hamlet"`
   } else {
     expect read_text(text).places[0]
       == Place { zone: read_at.get(:zone), hamlet: read_at.get(:hamlet) }
@@ -158,19 +155,19 @@ test "a column that begins like a missing one is refused, and any other is read 
 }
 
 test "each mistake is named, with its line" {
-  expect problem_in("zone,hamlet") == `1: no column is called "stop"`
-  expect problem_in("stop,area") == `1: no column is called "zone" or "hamlet"`
-  expect problem_in("stop,zones")
+  expect problem_in(() => read_text("zone,hamlet")) == `1: no column is called "stop"`
+  expect problem_in(() => read_text("stop,area")) == `1: no column is called "zone" or "hamlet"`
+  expect problem_in(() => read_text("stop,zones"))
     == `1: the heading "zones" may be misspelled. The right one is "zone"`
-  expect problem_in("stop,hamlet,Zone,zone") == `1: two columns are called "zone"`
-  expect problem_in("stop,zone\nHal,")
+  expect problem_in(() => read_text("stop,hamlet,Zone,zone")) == `1: two columns are called "zone"`
+  expect problem_in(() => read_text("stop,zone\nHal,"))
     == `2: "Hal" isn't one of the stops along the top of the fare table`
-  expect problem_in("stop,zone\n,A")
+  expect problem_in(() => read_text("stop,zone\n,A"))
     == `2: "" isn't one of the stops along the top of the fare table`
-  expect problem_in("stop,zone\nHall,\nFarm,A\nHALL,") == `4: "Hall" has two rows`
-  expect problem_in("stop,zone,hamlet\nHall,A,Ford\n@Home,,Ford\nFarm,B,ford")
+  expect problem_in(() => read_text("stop,zone\nHall,\nFarm,A\nHALL,")) == `4: "Hall" has two rows`
+  expect problem_in(() => read_text("stop,zone,hamlet\nHall,A,Ford\n@Home,,Ford\nFarm,B,ford"))
     == `4: the hamlet "Ford" has stops in two zones, "A" and "B"`
-  expect problem_in("stop,zone\nHall,A\nFarm,a\n@Home,B\n'Bay,C", 1)
+  expect problem_in(() => read_text("stop,zone\nHall,A\nFarm,a\n@Home,B\n'Bay,C", 1))
     == `4: "B" is one named zone too many, since --zones is 1`
 }
 
@@ -178,5 +175,5 @@ test "of several mistakes, the one on the earliest line is named" {
   rows = ["Hal,,", "Hall,,", "Farm,B,Ford", "@Home,C,"]
   (first, second) = (each(0..4), each(0..4))
   text = "stop,zone,hamlet\nHall,A,Ford\n'Bay,B,\n{rows[first]}\n{rows[second]}"
-  expect problem_in(text).starts_with("4: ")
+  expect problem_in(() => read_text(text)).starts_with("4: ")
 }

@@ -4,6 +4,7 @@ import ./placing { Place, Placing }
 import ./village { Journey, Village }
 
 pub type FewStops = Int where 2 <= it <= 7
+pub type FewZones = Int where 1 <= it <= 4
 
 // A village with few different fares, so that they often tie. Some journeys have no riders, some
 // are protected, some cost more one way, and some end where they start.

@@ -1,6 +1,6 @@
 import ./samples {
-  FewStops, each_stop_alone, model_fare, model_least_loss, model_loss, random_village, village_of,
-  village_of_hamlets, with_placed_stops,
+  FewStops, FewZones, each_stop_alone, model_fare, model_least_loss, model_loss, random_village,
+  village_of, village_of_hamlets, with_placed_stops,
 }
 import ./placing { Place, Placing }
 import ./village { Journey, max_fare, max_yearly_trips }
@@ -39,8 +39,6 @@ test "a protected journey that's dearer than the way back never fits" {
     changes: [Change { new_fare: 200, .. }],
   }
 }
-
-type FewZones = Int where 1 <= it <= 4
 
 fn model_obstacle(village: Village) -> Obstacle {
   alone = each_stop_alone(village)
@@ -171,12 +169,12 @@ fn model_groups(village: Village) -> List<Size> {
   firsts.map(first => founders.find(first) else panic("it's there"))
 }
 
-type SomeStops = Int where 12 <= it <= 24
+type ManyStops = Int where 12 <= it <= 24
 type FewHamlets = Int where 4 <= it <= 6
 
 // The steps are enough to try every choice for the groups, but seldom for the stops.
 test "matching stops are only parted to beat every plan that keeps them together" (
-  size: SomeStops,
+  size: ManyStops,
   hamlets: FewHamlets,
   limit: FewZones,
   seed: Int,

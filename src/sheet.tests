@@ -1,5 +1,11 @@
 import ./samples { characters_where }
 
+// The mistake that a reader finds, after its line. The line is 0 for the file as a whole.
+pub fn problem_in<T>(reading: fn() -> T fails Problem) -> Text {
+  _ = reading() catch e { return "{e.line else 0}: {e.message}" }
+  "no problem"
+}
+
 expect whole_number("0") == 0
 expect whole_number("1,200") == 1200
 expect whole_number("１，２００") == 1200
