@@ -4,19 +4,22 @@ import random
 import server/scenarios {
   CommandResult, check_all_or_nothing, check_concurrent, run_command, write_file,
 }
+import ./command/villages { example_village, four_stop_village, odd_fare_village, six_stop_village }
 import ./samples { FewStops, FewZones, each_stop_alone, model_fare, model_least_loss, model_loss }
 import ./typed_files { typable_village, type_in }
 import ./village { Journey }
 
-const fares_text = ",Hall,Post,Farm,Spa\nPost,100\nFarm,300,300\nSpa,500,500,200\n"
-const ridership_text = "from,to,trips\nHall,Spa,10\nFarm,Post,70\nSpa,Farm,1000\n"
-const protected_text = "from,to\nHall,Spa\n"
-const example_fares: [u8] = embed "../example/fares.csv"
-const example_ridership: [u8] = embed "../example/ridership.csv"
+// A village's files, which the command finds as `fares`, `trips` and `kept`. By default nobody
+// rides, and no journey is protected.
+pub data VillageFiles { fares: Text, trips: Text = "from,to,trips\n", kept: Text = "from,to\n" }
 
-fn with_tool(scene: fn()) {
-  files = [("fares", fares_text), ("trips", ridership_text), ("kept", protected_text)]
-  scenarios.run(main, autostart: false, files: files.map(x => (x.0, x.1.bytes)), scene)
+pub fn in_village(village: VillageFiles, scene: fn()) {
+  files = [
+    ("fares", village.fares.bytes),
+    ("trips", village.trips.bytes),
+    ("kept", village.kept.bytes),
+  ]
+  scenarios.run(main, autostart: false, files: files, scene)
 }
 
 fn lines_of(path: Str) -> List<Text> {
@@ -24,12 +27,30 @@ fn lines_of(path: Str) -> List<Text> {
   text.lines().map(line => copy line)
 }
 
+fn rows_of(path: Str) -> List<List<Text>> {
+  text = scenarios.read_file(path) else panic("{path} wasn't written")
+  csv.rows(text, ',').map(row => row.map(cell => csv.unescape_formula(cell)))
+}
+
+fn zones_written() -> List<Text> { rows_of("plan/zones.csv")[1..].map(row => row[1]) }
+
 fn was_anything_written() -> Bool {
   ["zones", "prices", "changes"].any(name => scenarios.read_file("plan/{name}.csv") is not none)
 }
 
+fn expect_the_same_files(folder: Str, other: Str) {
+  for name in ["zones.csv", "prices.csv", "changes.csv"] {
+    expect scenarios.read_file_bytes("{folder}/{name}")
+      == scenarios.read_file_bytes("{other}/{name}")
+  }
+}
+
+fn bad_input(message: Str) -> CommandResult {
+  CommandResult { exit_code: 2, stderr: "fare-zones: {message}\n" }
+}
+
 test "a plan is written as three files and a summary" with scenarios {
-  with_tool(() => {
+  in_village(four_stop_village, () => {
     stdout = """
       4 stops in 3 groups with matching fares became 2 zones.
       Cheaper journeys:   4 of 12
@@ -52,7 +73,7 @@ test "a plan is written as three files and a summary" with scenarios {
 }
 
 test "matching stops are parted if that keeps a protected fare" with scenarios {
-  with_tool(() => {
+  in_village(four_stop_village, () => {
     expect run_command("fares --ridership trips --protected kept --zones 2 --out plan").exit_code
       == 0
     expect lines_of("plan/zones.csv") == ["stop,zone", "Hall,1", "Post,2", "Farm,2", "Spa,1"]
@@ -60,37 +81,37 @@ test "matching stops are parted if that keeps a protected fare" with scenarios {
 }
 
 test "matching stops aren't parted for nothing" with scenarios {
-  with_tool(() => {
-    // A matches F, and B matches E.
-    fares = """
-      ,A,B,C,D,E,F
-      B,100
-      C,100,200
-      D,100,100,100
-      E,100,100,200,100
-      F,200,100,100,100,100
-      """
-    write_file("hamlets", fares)
-    write_file("none", "from,to,trips\n")
-    expect run_command("hamlets --ridership none --zones 2 --out plan").exit_code == 0
-    zones = rows_of("plan/zones.csv")[1..].map(row => row[1])
+  // A matches F, and B matches E.
+  fares = """
+    ,A,B,C,D,E,F
+    B,100
+    C,100,200
+    D,100,100,100
+    E,100,100,200,100
+    F,200,100,100,100,100
+    """
+  in_village(VillageFiles { fares }, () => {
+    expect run_command("fares --ridership trips --zones 2 --out plan").exit_code == 0
+    zones = zones_written()
     expect zones[0] == zones[5] and zones[1] == zones[4]
   })
 }
 
 test "the summary points out fares that differ by direction" with scenarios {
-  with_tool(() => {
-    write_file("downhill", ",Hall,Farm\nHall,0,free\nFarm,300,0\n")
-    write_file("none", "from,to,trips\n")
-    expect run_command("downhill --ridership none --zones 2 --out plan").stdout.lines().last()
+  village = VillageFiles { fares: ",Hall,Farm\nHall,0,free\nFarm,300,0\n" }
+  in_village(village, () => {
+    expect run_command("fares --ridership trips --zones 2 --out plan").stdout.lines().last()
       == "Note: 1 journey costs more than the way back, and the app has one price for both ways."
   })
 }
 
 test "a ride may be free one way" with scenarios {
-  with_tool(() => {
-    write_file("fares", ",役場,診療所,駅\n役場,,200,300\n診療所,無料,,400\n駅,300,400,\n")
-    write_file("trips", "from,to,trips\n役場,診療所,100\n駅,役場,50\n")
+  village = VillageFiles {
+    fares: ",役場,診療所,駅\n役場,,200,300\n診療所,無料,,400\n駅,300,400,\n",
+    trips: "from,to,trips\n役場,診療所,100\n駅,役場,50\n",
+  }
+
+  in_village(village, () => {
     stdout = """
       3 stops in 3 groups with matching fares became 3 zones.
       Cheaper journeys:   1 of 6
@@ -105,9 +126,12 @@ test "a ride may be free one way" with scenarios {
 }
 
 test "a 0 is a free ride if its way back is free or a dash" with scenarios {
-  with_tool(() => {
-    write_file("fares", ",A,B,C\nA,Free,0,0\nB,FREE,0,400\nC,-,400,\n")
-    write_file("trips", "from,to,trips\nB,C,10\nA,B,70\n")
+  village = VillageFiles {
+    fares: ",A,B,C\nA,Free,0,0\nB,FREE,0,400\nC,-,400,\n",
+    trips: "from,to,trips\nB,C,10\nA,B,70\n",
+  }
+
+  in_village(village, () => {
     stdout = """
       3 stops in 2 groups with matching fares became 2 zones.
       Cheaper journeys:   0 of 7
@@ -121,9 +145,12 @@ test "a 0 is a free ride if its way back is free or a dash" with scenarios {
 }
 
 test "a free round trip stays free, and a 0 from a stop to itself is ignored" with scenarios {
-  with_tool(() => {
-    write_file("fares", ",A,B,C\nA,free\nB,200,0\nC,300,300\n")
-    write_file("trips", "from,to,trips\nA,B,50\nA,C,10\n")
+  village = VillageFiles {
+    fares: ",A,B,C\nA,free\nB,200,0\nC,300,300\n",
+    trips: "from,to,trips\nA,B,50\nA,C,10\n",
+  }
+
+  in_village(village, () => {
     stdout = """
       3 stops in 3 groups with matching fares became 2 zones.
       Cheaper journeys:   2 of 7
@@ -139,10 +166,13 @@ test "a free round trip stays free, and a 0 from a stop to itself is ignored" wi
 }
 
 test "a free round trip may have trips and be protected" with scenarios {
-  with_tool(() => {
-    write_file("fares", ",A,B,C\nA,無料\nB,200\nC,300,300\n")
-    write_file("trips", "from,to,trips\nA,A,30\nA,B,50\n")
-    write_file("kept", "from,to\nA,A\n")
+  village = VillageFiles {
+    fares: ",A,B,C\nA,無料\nB,200\nC,300,300\n",
+    trips: "from,to,trips\nA,A,30\nA,B,50\n",
+    kept: "from,to\nA,A\n",
+  }
+
+  in_village(village, () => {
     stdout = """
       3 stops in 3 groups with matching fares became 1 zone.
       Cheaper journeys:   6 of 7
@@ -157,7 +187,7 @@ test "a free round trip may have trips and be protected" with scenarios {
 }
 
 test "nothing is written if the protected journeys don't fit" with scenarios {
-  with_tool(() => {
+  in_village(four_stop_village, () => {
     stderr = """
       fare-zones: could not fit the protected journeys into 1 zone, so nothing was written.
       It can't be done without more zones. The nearest plan found would cut:
@@ -171,27 +201,25 @@ test "nothing is written if the protected journeys don't fit" with scenarios {
 }
 
 test "a refusal blames the way back only for the journeys that it undercuts" with scenarios {
-  with_tool(() => {
-    write_file("uphill", ",Hall,Farm,Spa\nHall,,300,500\nFarm,250,,200\nSpa,500,150,\n")
-    write_file("none", "from,to,trips\n")
-    write_file("kept", "from,to\nHall,Farm\nFarm,Hall\nHall,Spa\n")
+  village = VillageFiles {
+    fares: ",Hall,Farm,Spa\nHall,,300,500\nFarm,250,,200\nSpa,500,150,\n",
+    kept: "from,to\nHall,Farm\nFarm,Hall\nHall,Spa\n",
+  }
+
+  in_village(village, () => {
     stderr = """
       fare-zones: could not fit the protected journeys into 1 zone, so nothing was written.
       The app has one price for both ways, and the way back is cheaper:
         Hall → Farm: ¥300 to ¥250
 
       """
-    expect run_command("uphill --ridership none --protected kept --zones 1 --out plan")
+    expect run_command("fares --ridership trips --protected kept --zones 1 --out plan")
       == CommandResult { exit_code: 1, stderr }
   })
 }
 
-fn bad_input(message: Str) -> CommandResult {
-  CommandResult { exit_code: 2, stderr: "fare-zones: {message}\n" }
-}
-
 test "a mistake in the input names its file and line" with scenarios {
-  with_tool(() => {
+  in_village(four_stop_village, () => {
     write_file("empty", "")
     expect run_command("fares --ridership kept --zones 2 --out plan")
       == bad_input(`kept, line 1: no column is called "trips"`)
@@ -205,7 +233,7 @@ test "a mistake in the input names its file and line" with scenarios {
 }
 
 test "a cell can't hide the message about it, or add a line" with scenarios {
-  with_tool(() => {
+  in_village(four_stop_village, () => {
     write_file("kept", "from,to\nHall,\"\u{1b}[8m\nSpa\"\n")
     expect run_command("fares --ridership trips --protected kept --zones 2 --out plan")
       == bad_input(
@@ -216,7 +244,7 @@ test "a cell can't hide the message about it, or add a line" with scenarios {
 }
 
 test "a footnote's mark isn't read as a digit" with scenarios {
-  with_tool(() => {
+  in_village(four_stop_village, () => {
     write_file("noted", ",Hall,Farm\nFarm,300①\n")
     write_file("none", "from,to,trips\n")
     expect run_command("noted --ridership none --zones 2 --out plan") == bad_input(
@@ -231,18 +259,17 @@ test "a footnote's mark isn't read as a digit" with scenarios {
 }
 
 test "a fare of 1,000 without quotes isn't read as ¥1" with scenarios {
-  with_tool(() => {
-    write_file("typed", ",Hall,Farm,Spa\nFarm,300\nSpa,500,1,000\n")
-    write_file("none", "from,to,trips\n")
-    expect run_command("typed --ridership none --zones 3 --out plan") == bad_input(
-      `typed, line 3: "1,000" could be one fare or two. `
+  village = VillageFiles { fares: ",Hall,Farm,Spa\nFarm,300\nSpa,500,1,000\n" }
+  in_village(village, () => {
+    expect run_command("fares --ridership trips --zones 3 --out plan") == bad_input(
+      `fares, line 3: "1,000" could be one fare or two. `
         + "Leave out the comma if it's one, or put 円 after the first if it's two"
     )
   })
 }
 
 test "1,200 trips without quotes aren't read as 1" with scenarios {
-  with_tool(() => {
+  in_village(four_stop_village, () => {
     write_file("typed", "from,to,trips,note\nHall,Spa,1,200,\n")
     expect run_command("fares --ridership typed --zones 3 --out plan")
       == bad_input("typed, line 2: this row has more cells than the first row")
@@ -250,9 +277,12 @@ test "1,200 trips without quotes aren't read as 1" with scenarios {
 }
 
 test "zeros in the unused half don't make every ride free" with scenarios {
-  with_tool(() => {
-    write_file("fares", ",A,B,C\nA,0,0,0\nB,200,0,0\nC,300,400,0\n")
-    write_file("trips", "from,to,trips\nB,A,100\nC,A,50\n")
+  village = VillageFiles {
+    fares: ",A,B,C\nA,0,0,0\nB,200,0,0\nC,300,400,0\n",
+    trips: "from,to,trips\nB,A,100\nC,A,50\n",
+  }
+
+  in_village(village, () => {
     expect run_command("fares --ridership trips --zones 3 --out plan") == bad_input(
       `fares, line 2: the fare from "A" to "B" is 0, but the way back is ¥200. `
         + `Instead, leave the cell blank, or write "free" if the ride really is free`
@@ -263,9 +293,12 @@ test "zeros in the unused half don't make every ride free" with scenarios {
 }
 
 test "one stray 0 in a full table is refused" with scenarios {
-  with_tool(() => {
-    write_file("fares", ",役場,診療所,駅\n役場,,¥200,¥300\n診療所,¥200,,¥400\n駅,¥300,¥0,\n")
-    write_file("trips", "from,to,trips\n役場,駅,50\n")
+  village = VillageFiles {
+    fares: ",役場,診療所,駅\n役場,,¥200,¥300\n診療所,¥200,,¥400\n駅,¥300,¥0,\n",
+    trips: "from,to,trips\n役場,駅,50\n",
+  }
+
+  in_village(village, () => {
     expect run_command("fares --ridership trips --zones 3 --out plan") == bad_input(
       `fares, line 4: the fare from "駅" to "診療所" is 0, but the way back is ¥400. `
         + `Instead, leave the cell blank, or write "free" if the ride really is free`
@@ -276,9 +309,8 @@ test "one stray 0 in a full table is refused" with scenarios {
 }
 
 test "a half table with no corner doesn't lose its first stop" with scenarios {
-  with_tool(() => {
-    write_file("fares", "A,B,C\nB,200\nC,300,400\n")
-    write_file("trips", "from,to,trips\nC,B,50\n")
+  village = VillageFiles { fares: "A,B,C\nB,200\nC,300,400\n", trips: "from,to,trips\nC,B,50\n" }
+  in_village(village, () => {
     expect run_command("fares --ridership trips --zones 3 --out plan") == bad_input(
       `fares, line 1: the first cell, "A", could be a stop or a label. `
         + "Either put a blank corner cell before it if it's a stop, or empty it if it's a label"
@@ -289,9 +321,8 @@ test "a half table with no corner doesn't lose its first stop" with scenarios {
 }
 
 test "a half table with a blank corner may have fares from a stop to itself" with scenarios {
-  with_tool(() => {
-    write_file("fares", ",B,C\nB,200\nC,300,400\n")
-    write_file("trips", "from,to,trips\nC,B,50\n")
+  village = VillageFiles { fares: ",B,C\nB,200\nC,300,400\n", trips: "from,to,trips\nC,B,50\n" }
+  in_village(village, () => {
     stdout = """
       2 stops in 2 groups with matching fares became 2 zones.
       Cheaper journeys:   0 of 4
@@ -305,9 +336,12 @@ test "a half table with a blank corner may have fares from a stop to itself" wit
 }
 
 test "a full table with a label may have fares from a stop to itself" with scenarios {
-  with_tool(() => {
-    write_file("fares", "乗車,B,C\nB,200,300\nC,300,400\n")
-    write_file("trips", "from,to,trips\nC,B,50\nC,C,10\n")
+  village = VillageFiles {
+    fares: "乗車,B,C\nB,200,300\nC,300,400\n",
+    trips: "from,to,trips\nC,B,50\nC,C,10\n",
+  }
+
+  in_village(village, () => {
     stdout = """
       2 stops in 2 groups with matching fares became 1 zone.
       Cheaper journeys:   3 of 4
@@ -321,9 +355,12 @@ test "a full table with a label may have fares from a stop to itself" with scena
 }
 
 test "a half table with a label may have zeros on its diagonal" with scenarios {
-  with_tool(() => {
-    write_file("fares", "stop,A,B,C\nA,0\nB,200,-\nC,300,400,0\n")
-    write_file("trips", "from,to,trips\nC,B,50\nC,A,5\n")
+  village = VillageFiles {
+    fares: "stop,A,B,C\nA,0\nB,200,-\nC,300,400,0\n",
+    trips: "from,to,trips\nC,B,50\nC,A,5\n",
+  }
+
+  in_village(village, () => {
     stdout = """
       3 stops in 3 groups with matching fares became 2 zones.
       Cheaper journeys:   2 of 6
@@ -336,44 +373,8 @@ test "a half table with a label may have zeros on its diagonal" with scenarios {
   })
 }
 
-fn with_six_stops(scene: fn()) {
-  fares = """
-    ,役場,診療所,上野,下野,@ホーム,駅
-    診療所,200
-    上野,400,400
-    下野,300,300,200
-    @ホーム,400,400,200,300
-    駅,500,500,800,700,800
-    """
-  trips = """
-    from,to,trips
-    上野,診療所,120
-    診療所,上野,100
-    下野,役場,80
-    @ホーム,診療所,30
-    役場,駅,200
-    上野,駅,10
-    下野,@ホーム,5
-    """
-  scenarios.run(
-    main,
-    autostart: false,
-    files: [("fares", fares.bytes), ("trips", trips.bytes)],
-    scene,
-  )
-}
-
-fn zones_written() -> List<Text> { rows_of("plan/zones.csv")[1..].map(row => row[1]) }
-
-fn expect_the_same_files(folder: Str, other: Str) {
-  for name in ["zones.csv", "prices.csv", "changes.csv"] {
-    expect scenarios.read_file_bytes("{folder}/{name}")
-      == scenarios.read_file_bytes("{other}/{name}")
-  }
-}
-
 test "each hamlet stays whole" with scenarios {
-  with_six_stops(() => {
+  in_village(six_stop_village, () => {
     write_file(
       "placed",
       "stop,hamlet,note\n役場,町\n診療所,町\n上野,野,by the bridge\n下野,野\n駅,\n",
@@ -395,7 +396,7 @@ test "each hamlet stays whole" with scenarios {
 
 test "a hamlet follows its named stop, and the plan's zones give the same plan again"
     with scenarios {
-  with_six_stops(() => {
+  in_village(six_stop_village, () => {
     write_file("kept", "from,to\n@ホーム,診療所\n")
     write_file("placed", "stop,zone,hamlet\n駅,1,\n下野,,野\n上野,North,野\n")
     stdout = """
@@ -421,7 +422,7 @@ test "a hamlet follows its named stop, and the plan's zones give the same plan a
 }
 
 test "zones that are all named are priced as they are, however they're spelled" with scenarios {
-  with_six_stops(() => {
+  in_village(six_stop_village, () => {
     write_file(
       "placed",
       "Zone,Stop\nTown,役場\nＴＯＷＮ,診療所\n town ,下野\nHills,上野\nhills,@ホーム\nStation,駅\n",
@@ -442,7 +443,7 @@ test "zones that are all named are priced as they are, however they're spelled" 
 }
 
 test "matching stops with different zone names are parted" with scenarios {
-  with_six_stops(() => {
+  in_village(six_stop_village, () => {
     write_file("placed", "stop,zone\n役場,A\n診療所,B\n")
     stdout = """
       6 stops in 5 groups with matching fares became 4 zones.
@@ -460,7 +461,7 @@ test "matching stops with different zone names are parted" with scenarios {
 }
 
 test "a refusal blames the placed stops if no number of zones would help" with scenarios {
-  with_six_stops(() => {
+  in_village(six_stop_village, () => {
     write_file("kept", "from,to\n上野,診療所\n")
     write_file("placed", "stop,hamlet\n上野,野\n下野,野\n")
     stderr = """
@@ -477,7 +478,7 @@ test "a refusal blames the placed stops if no number of zones would help" with s
 }
 
 test "a hamlet can't be in two named zones" with scenarios {
-  with_six_stops(() => {
+  in_village(six_stop_village, () => {
     write_file("placed", "stop,zone,hamlet\n上野,North,川沿い\n駅,East,\n下野,South,川沿い\n")
     expect run_command("fares --ridership trips --placed placed --zones 4 --out plan") == bad_input(
       `placed, line 4: the hamlet "川沿い" has stops in two zones, "North" and "South"`
@@ -486,17 +487,11 @@ test "a hamlet can't be in two named zones" with scenarios {
 }
 
 test "named zones count toward the limit" with scenarios {
-  with_six_stops(() => {
+  in_village(six_stop_village, () => {
     write_file("placed", "stop,zone\n役場,Town\n上野,Hills\n診療所,Town\n駅,Station\n")
     expect run_command("fares --ridership trips --placed placed --zones 2 --out plan")
       == bad_input(`placed, line 5: "Station" is one named zone too many, since --zones is 2`)
   })
-}
-
-// The village in README.md.
-fn with_example(scene: fn()) {
-  files = [("fares", example_fares), ("trips", example_ridership)]
-  scenarios.run(main, autostart: false, files: files, scene)
 }
 
 fn run_placed(placed: Str) -> CommandResult {
@@ -505,7 +500,7 @@ fn run_placed(placed: Str) -> CommandResult {
 }
 
 test "stops with a dash for their hamlet aren't put in one zone" with scenarios {
-  with_example(() => {
+  in_village(example_village, () => {
     expect run_placed("stop,hamlet\n役場,-\n駅,-\n上野,-\n").stdout.lines()[3..5] == [
       "Placed stops:       0 kept",
       "Yearly cost:        ¥8,700 (income goes from ¥1,640,700 to ¥1,632,000)",
@@ -515,7 +510,7 @@ test "stops with a dash for their hamlet aren't put in one zone" with scenarios 
 
 test "a dash or an invisible character asks for nothing, but a name may have a dash"
     with scenarios {
-  with_example(() => {
+  in_village(example_village, () => {
     placed = """
       stop,zone,hamlet
       役場,-,-
@@ -540,7 +535,7 @@ test "a dash or an invisible character asks for nothing, but a name may have a d
 }
 
 test "a ditto mark isn't taken for the name of a hamlet or a zone" with scenarios {
-  with_example(() => {
+  in_village(example_village, () => {
     expect run_placed("stop,hamlet\n役場,町\n診療所,\u{3003}\n温泉,山\n奥山,\u{3003}\n")
       == bad_input("placed, line 3: \"\u{3003}\" is a ditto mark, so write the name out")
     expect run_placed("stop,zone\n役場,町\n診療所,同上\n")
@@ -555,7 +550,7 @@ fn ditto_quote(file: Str, line: Int) -> CommandResult {
 
 test "a protected journey isn't lost between two quotes that were meant as ditto marks"
     with scenarios {
-  with_example(() => {
+  in_village(example_village, () => {
     write_file("kept", "from,to,reason\n奥山,診療所,\"\n下野,診療所,\"\n")
     expect run_command("fares --ridership trips --protected kept --zones 5 --out plan")
       == ditto_quote("kept", 2)
@@ -572,7 +567,7 @@ test "a mistake before a quote by itself is the one that's named" with scenarios
     ("kept", "from,to\nHall,S\"pa\nS\"pa,\"\n"),
     ("placed", "stop,hamlet\nPost,同上\nSpa,\"\n"),
   )
-  with_tool(() => {
+  in_village(four_stop_village, () => {
     write_file(file, text)
     ran = run_command(
       "fares --ridership trips --protected kept --placed placed --zones 4 --out plan"
@@ -583,7 +578,7 @@ test "a mistake before a quote by itself is the one that's named" with scenarios
 
 test "a note may have a comma, a line break, a ditto mark or nothing between its quotes"
     with scenarios {
-  with_example(() => {
+  in_village(example_village, () => {
     kept = """
       from,to,reason
       奥山,診療所,"agreed with the clinic,
@@ -612,7 +607,7 @@ test "a note may have a comma, a line break, a ditto mark or nothing between its
 }
 
 test "a misspelled column of hamlets isn't ignored" with scenarios {
-  with_example(() => {
+  in_village(example_village, () => {
     expect run_placed("stop,zone,hamlets\n上野,,里\n下野,,里\n") == bad_input(
       `placed, line 1: the heading "hamlets" may be misspelled. The right one is "hamlet"`
     )
@@ -620,35 +615,8 @@ test "a misspelled column of hamlets isn't ignored" with scenarios {
   })
 }
 
-fn with_odd_fares(scene: fn()) {
-  fares = """
-    ,役場,診療所,上野,下野,温泉,駅
-    診療所,200
-    上野,390,380
-    下野,310,300,210
-    温泉,400,410,240,290
-    駅,500,520,780,700,860
-    """
-  trips = """
-    from,to,trips
-    上野,診療所,120
-    診療所,上野,100
-    下野,役場,80
-    温泉,診療所,30
-    役場,駅,200
-    上野,駅,10
-    下野,温泉,5
-    """
-  scenarios.run(
-    main,
-    autostart: false,
-    files: [("fares", fares.bytes), ("trips", trips.bytes)],
-    scene,
-  )
-}
-
 test "with a step, the zones are those that lose least at the rounded prices" with scenarios {
-  with_odd_fares(() => {
+  in_village(odd_fare_village, () => {
     stdout = """
       6 stops in 4 groups with matching fares became 3 zones.
       Cheaper journeys:   22 of 30
@@ -668,7 +636,7 @@ test "with a step, the zones are those that lose least at the rounded prices" wi
 }
 
 test "with no step nothing is rounded, and a step of ¥1 only adds its line" with scenarios {
-  with_odd_fares(() => {
+  in_village(odd_fare_village, () => {
     stdout = """
       6 stops in 6 groups with matching fares became 3 zones.
       Cheaper journeys:   20 of 30
@@ -685,7 +653,7 @@ test "with no step nothing is rounded, and a step of ¥1 only adds its line" wit
 }
 
 test "stops that match once rounded take no spare zone" with scenarios {
-  with_odd_fares(() => {
+  in_village(odd_fare_village, () => {
     stdout = """
       6 stops in 5 groups with matching fares became 5 zones.
       Cheaper journeys:   20 of 30
@@ -702,7 +670,7 @@ test "stops that match once rounded take no spare zone" with scenarios {
 
 test "a protected fare on a step is kept, and the plan's zones give the same plan again"
     with scenarios {
-  with_odd_fares(() => {
+  in_village(odd_fare_village, () => {
     write_file("kept", "from,to\n温泉,役場\n")
     stdout = """
       6 stops in 4 groups with matching fares became 3 zones.
@@ -733,7 +701,7 @@ test "a protected fare on a step is kept, and the plan's zones give the same pla
 }
 
 test "a protected fare between two steps is refused, and not rounded" with scenarios {
-  with_odd_fares(() => {
+  in_village(odd_fare_village, () => {
     write_file("kept", "from,to\n温泉,役場\n上野,診療所\n")
     stderr = """
       fare-zones: could not fit the protected journeys into 6 zones, so nothing was written.
@@ -748,9 +716,12 @@ test "a protected fare between two steps is refused, and not rounded" with scena
 }
 
 test "with a step, a free ride stays free and the note goes by the fares as typed" with scenarios {
-  with_tool(() => {
-    write_file("fares", ",役場,診療所,駅\n役場,,free,250\n診療所,free,,200\n駅,220,200,\n")
-    write_file("trips", "from,to,trips\n役場,駅,40\n駅,役場,30\n役場,診療所,500\n診療所,駅,10\n")
+  village = VillageFiles {
+    fares: ",役場,診療所,駅\n役場,,free,250\n診療所,free,,200\n駅,220,200,\n",
+    trips: "from,to,trips\n役場,駅,40\n駅,役場,30\n役場,診療所,500\n診療所,駅,10\n",
+  }
+
+  in_village(village, () => {
     stdout = """
       3 stops in 2 groups with matching fares became 2 zones.
       Cheaper journeys:   2 of 6
@@ -768,7 +739,7 @@ test "with a step, a free ride stays free and the note goes by the fares as type
 }
 
 test "a step above the lowest fare is a mistake" with scenarios {
-  with_odd_fares(() => {
+  in_village(odd_fare_village, () => {
     step = each(201, 250, Int.max_value())
     expect run_command("fares --ridership trips --zones 3 --step {step} --out plan") == bad_input(
       "--step {step} is more than the lowest fare, and would make that ride free. "
@@ -780,16 +751,14 @@ test "a step above the lowest fare is a mistake" with scenarios {
 }
 
 test "any step will do if every ride is free" with scenarios {
-  with_tool(() => {
-    write_file("fares", ",A,B\nB,free\n")
-    write_file("trips", "from,to,trips\n")
+  in_village(VillageFiles { fares: ",A,B\nB,free\n" }, () => {
     ran = run_command("fares --ridership trips --zones 2 --step {Int.max_value()} --out plan")
     expect ran.exit_code == 0 and lines_of("plan/prices.csv") == ["zone,1", "1,0"]
   })
 }
 
 test "a step has to be a whole number of at least 1" with scenarios {
-  with_odd_fares(() => {
+  in_village(odd_fare_village, () => {
     step = each("0", "-100", "1.5", "1e2", "ten", "99999999999999999999")
     ran = run_command("fares --ridership trips --zones 3 --step {step} --out plan")
     expect ran.exit_code == 2 and ran.stdout == "" and ran.stderr.contains("--step")
@@ -798,7 +767,7 @@ test "a step has to be a whole number of at least 1" with scenarios {
 }
 
 test "an earlier plan or an input is never overwritten" with scenarios {
-  with_tool(() => {
+  in_village(four_stop_village, () => {
     write_file("plan/zones.csv", "earlier")
     out = each("plan", "fares")
     expect run_command("fares --ridership trips --zones 2 --out {out}") == CommandResult {
@@ -807,12 +776,12 @@ test "an earlier plan or an input is never overwritten" with scenarios {
     }
 
     expect scenarios.read_file("plan/zones.csv") == "earlier"
-    expect scenarios.read_file("fares") == fares_text
+    expect scenarios.read_file("fares") == four_stop_village.fares
   })
 }
 
 test "the folder may be an empty one that's already there" with scenarios {
-  with_tool(() => {
+  in_village(four_stop_village, () => {
     scenarios.main_host().edit_disk(disk => { disk.folders["plan"] = true })
     expect run_command("fares --ridership trips --zones 2 --out plan").exit_code == 0
     expect lines_of("plan/prices.csv") == ["zone,1,2", "1,100,300", "2,300,200"]
@@ -821,15 +790,19 @@ test "the folder may be an empty one that's already there" with scenarios {
 
 test "whatever fails, the folder has all three files or none" with scenarios {
   set_time_limit(120s)
-  with_tool(() => check_all_or_nothing("fares --ridership trips --zones 2 --out plan"))
+  in_village(
+    four_stop_village,
+    () => check_all_or_nothing("fares --ridership trips --zones 2 --out plan"),
+  )
 }
 
 test "two runs at once don't mix their files" with scenarios {
-  with_tool(
+  in_village(
+    four_stop_village,
     () => check_concurrent(
       "fares --ridership trips --zones 2 --out plan",
       "fares --ridership trips --zones 3 --out plan",
-    )
+    ),
   )
 }
 
@@ -838,22 +811,18 @@ test "a damaged file is planned or refused, and never crashes the command" (
   position: u8,
   new_byte: u8?,
 ) with scenarios {
+  village = four_stop_village
   (name, text) =
-    [("fares", fares_text), ("trips", ridership_text), ("kept", protected_text)][file % 3]
+    [("fares", village.fares), ("trips", village.trips), ("kept", village.kept)][file % 3]
   var damaged = copy text.bytes
   at = Int(position) % damaged.size
   if new_byte is some(byte) { damaged[at] = byte } else { damaged.truncate(at) }
-  with_tool(() => {
+  in_village(village, () => {
     write_file(name, damaged)
     ran = run_command("fares --ridership trips --protected kept --zones 2 --out plan")
     expect ran.exit_code is 0 | 1 | 2
     expect (ran.exit_code == 0) == (scenarios.read_file("plan/zones.csv") is not none)
   })
-}
-
-fn rows_of(path: Str) -> List<List<Text>> {
-  text = scenarios.read_file(path) else panic("{path} wasn't written")
-  csv.rows(text, ',').map(row => row.map(cell => csv.unescape_formula(cell)))
 }
 
 // Each zone's name, for zones that are counted in the order of their first stops.
@@ -992,10 +961,8 @@ fn expect_refusal(message: Str, village: Village, limit: Int) {
 // Any plan's zones.csv also has to give the same files again.
 fn expect_the_models_answer(village: Village, limit: Int, seed: Int) {
   typed = type_in(village, seed)
-  with_tool(() => {
-    write_file("fares", typed.fares)
-    write_file("trips", typed.ridership)
-    write_file("kept", typed.protected)
+  files = VillageFiles { fares: typed.fares, trips: typed.ridership, kept: typed.protected }
+  in_village(files, () => {
     var inputs = "fares --ridership trips --protected kept --zones {limit}"
     if village.asked_step is some(step) { inputs.add(" --step {step}") }
     ran = if village.placing is some(asked) {
@@ -1084,7 +1051,7 @@ test "in any file and any cells, quotes by themselves are refused at the first" 
     ("placed", `stop|hamlet|note/Hall|Town|x/Post|"Town"|" "/Spa||x`),
   ]
   slipped = each(0..4)
-  with_tool(() => {
+  in_village(four_stop_village, () => {
     var refusal = CommandResult {}
     for at, (name, layout) in files {
       write_file(name, layout.replace("|", ",").replace("/", "\n"))
@@ -1104,7 +1071,7 @@ test "in any file and any cells, quotes by themselves are refused at the first" 
 }
 
 test "a zone that begins with a comma once its guard is off still reads back" with scenarios {
-  with_tool(() => {
+  in_village(four_stop_village, () => {
     write_file("placed", "stop,zone\nFarm,\"{each("',1", "' ,1", "'\t,x", "'\n,x")}\"\n")
     inputs = "fares --ridership trips --zones 3"
     expect run_command("{inputs} --placed placed --out plan").exit_code == 0
@@ -1122,9 +1089,8 @@ fn awkward_text(choices: [u8]) -> Text {
 test "whatever a stop and a zone are called, zones.csv reads back" (stop: List<u8>, zone: List<u8>)
     with scenarios {
   (typed_stop, typed_zone) = (awkward_text(stop), awkward_text(zone))
-  with_tool(() => {
-    write_file("fares", ",Hall,Farm,\"{typed_stop}x\"\nHall,,100,200\nFarm,,,300\n")
-    write_file("trips", "from,to,trips\n")
+  village = VillageFiles { fares: ",Hall,Farm,\"{typed_stop}x\"\nHall,,100,200\nFarm,,,300\n" }
+  in_village(village, () => {
     write_file("placed", "stop,zone\nFarm,\"{typed_zone}\"\n")
     inputs = "fares --ridership trips --zones 3"
     ran = run_command("{inputs} --placed placed --out plan")
