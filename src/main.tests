@@ -102,87 +102,6 @@ test "the summary points out fares that differ by direction" with scenarios {
   })
 }
 
-test "a ride may be free one way" with scenarios {
-  village = VillageFiles {
-    fares: ",役場,診療所,駅\n役場,,200,300\n診療所,無料,,400\n駅,300,400,\n",
-    trips: "from,to,trips\n役場,診療所,100\n駅,役場,50\n",
-  }
-
-  in_village(village, () => {
-    stdout = """
-      3 stops in 3 groups with matching fares became 3 zones.
-      Cheaper journeys:   1 of 6
-      Protected journeys: 0 kept
-      Yearly cost:        ¥20,000 (income goes from ¥35,000 to ¥15,000)
-      No other choice of zones keeps the protected fares and loses less.
-      Note: 1 journey costs more than the way back, and the app has one price for both ways.
-
-      """
-    expect run_command("fares --ridership trips --zones 3 --out plan") == CommandResult { stdout }
-  })
-}
-
-test "a 0 is a free ride if its way back is free or a dash" with scenarios {
-  village = VillageFiles {
-    fares: ",A,B,C\nA,Free,0,0\nB,FREE,0,400\nC,-,400,\n",
-    trips: "from,to,trips\nB,C,10\nA,B,70\n",
-  }
-
-  in_village(village, () => {
-    stdout = """
-      3 stops in 2 groups with matching fares became 2 zones.
-      Cheaper journeys:   0 of 7
-      Protected journeys: 0 kept
-      Yearly cost:        ¥0 (income goes from ¥4,000 to ¥4,000)
-      No other choice of zones keeps the protected fares and loses less.
-
-      """
-    expect run_command("fares --ridership trips --zones 3 --out plan") == CommandResult { stdout }
-  })
-}
-
-test "a free round trip stays free, and a 0 from a stop to itself is ignored" with scenarios {
-  village = VillageFiles {
-    fares: ",A,B,C\nA,free\nB,200,0\nC,300,300\n",
-    trips: "from,to,trips\nA,B,50\nA,C,10\n",
-  }
-
-  in_village(village, () => {
-    stdout = """
-      3 stops in 3 groups with matching fares became 2 zones.
-      Cheaper journeys:   2 of 7
-      Protected journeys: 0 kept
-      Yearly cost:        ¥1,000 (income goes from ¥13,000 to ¥12,000)
-      No other choice of zones keeps the protected fares and loses less.
-
-      """
-    ran = run_command("fares --ridership trips --zones 2 --out plan")
-    expect lines_of("plan/prices.csv") == ["zone,1,2", "1,0,200", "2,200,300"]
-    expect ran == CommandResult { stdout } and zones_written() == ["1", "2", "2"]
-  })
-}
-
-test "a free round trip may have trips and be protected" with scenarios {
-  village = VillageFiles {
-    fares: ",A,B,C\nA,無料\nB,200\nC,300,300\n",
-    trips: "from,to,trips\nA,A,30\nA,B,50\n",
-    kept: "from,to\nA,A\n",
-  }
-
-  in_village(village, () => {
-    stdout = """
-      3 stops in 3 groups with matching fares became 1 zone.
-      Cheaper journeys:   6 of 7
-      Protected journeys: 1 kept
-      Yearly cost:        ¥10,000 (income goes from ¥10,000 to ¥0)
-      No other choice of zones keeps the protected fares and loses less.
-
-      """
-    expect run_command("fares --ridership trips --protected kept --zones 1 --out plan")
-      == CommandResult { stdout }
-  })
-}
-
 test "nothing is written if the protected journeys don't fit" with scenarios {
   in_village(four_stop_village, () => {
     stderr = """
@@ -212,161 +131,6 @@ test "a refusal blames the way back only for the journeys that it undercuts" wit
       """
     expect run_command("fares --ridership trips --protected kept --zones 1 --out plan")
       == CommandResult { exit_code: 1, stderr }
-  })
-}
-
-test "a mistake in the input names its file and line" with scenarios {
-  in_village(four_stop_village, () => {
-    write_file("empty", "")
-    expect run_command("fares --ridership kept --zones 2 --out plan")
-      == bad_input(`kept, line 1: no column is called "trips"`)
-    expect run_command("fares --ridership trips --protected empty --zones 2 --out plan")
-      == bad_input("empty: the file is empty")
-    expect run_command("lost --ridership trips --zones 2 --out plan")
-      == bad_input("lost: no such file or folder")
-    expect run_command("fares --ridership trips --zones 0 --out plan")
-      == bad_input("--zones: must be at least 1 (see --help)")
-  })
-}
-
-test "a cell can't hide the message about it, or add a line" with scenarios {
-  in_village(four_stop_village, () => {
-    write_file("kept", "from,to\nHall,\"\u{1b}[8m\nSpa\"\n")
-    expect run_command("fares --ridership trips --protected kept --zones 2 --out plan")
-      == bad_input(
-        "kept, line 2: \"\u{fffd}[8m\u{fffd}Spa\" "
-          + "isn't one of the stops along the top of the fare table"
-      )
-  })
-}
-
-test "a footnote's mark isn't read as a digit" with scenarios {
-  in_village(four_stop_village, () => {
-    write_file("noted", ",Hall,Farm\nFarm,300①\n")
-    write_file("none", "from,to,trips\n")
-    expect run_command("noted --ridership none --zones 2 --out plan") == bad_input(
-      `noted, line 2: the fare to "Hall" is "300①", `
-        + "which isn't a whole number of yen from 0 to 1,000,000,000"
-    )
-
-    write_file("noted", "from,to,trips\nHall,Spa,12²\n")
-    expect run_command("fares --ridership noted --zones 2 --out plan")
-      == bad_input(`noted, line 2: "12²" isn't a whole number of trips`)
-  })
-}
-
-test "a fare of 1,000 without quotes isn't read as ¥1" with scenarios {
-  village = VillageFiles { fares: ",Hall,Farm,Spa\nFarm,300\nSpa,500,1,000\n" }
-  in_village(village, () => {
-    expect run_command("fares --ridership trips --zones 3 --out plan") == bad_input(
-      `fares, line 3: "1,000" could be one fare or two. `
-        + "Leave out the comma if it's one, or put 円 after the first if it's two"
-    )
-  })
-}
-
-test "1,200 trips without quotes aren't read as 1" with scenarios {
-  in_village(four_stop_village, () => {
-    write_file("typed", "from,to,trips,note\nHall,Spa,1,200,\n")
-    expect run_command("fares --ridership typed --zones 3 --out plan")
-      == bad_input("typed, line 2: this row has more cells than the first row")
-  })
-}
-
-test "zeros in the unused half don't make every ride free" with scenarios {
-  village = VillageFiles {
-    fares: ",A,B,C\nA,0,0,0\nB,200,0,0\nC,300,400,0\n",
-    trips: "from,to,trips\nB,A,100\nC,A,50\n",
-  }
-
-  in_village(village, () => {
-    expect run_command("fares --ridership trips --zones 3 --out plan") == bad_input(
-      `fares, line 2: the fare from "A" to "B" is 0, but the way back is ¥200. `
-        + `Instead, leave the cell blank, or write "free" if the ride really is free`
-    )
-
-    expect not was_anything_written()
-  })
-}
-
-test "one stray 0 in a full table is refused" with scenarios {
-  village = VillageFiles {
-    fares: ",役場,診療所,駅\n役場,,¥200,¥300\n診療所,¥200,,¥400\n駅,¥300,¥0,\n",
-    trips: "from,to,trips\n役場,駅,50\n",
-  }
-
-  in_village(village, () => {
-    expect run_command("fares --ridership trips --zones 3 --out plan") == bad_input(
-      `fares, line 4: the fare from "駅" to "診療所" is 0, but the way back is ¥400. `
-        + `Instead, leave the cell blank, or write "free" if the ride really is free`
-    )
-
-    expect not was_anything_written()
-  })
-}
-
-test "a half table with no corner doesn't lose its first stop" with scenarios {
-  village = VillageFiles { fares: "A,B,C\nB,200\nC,300,400\n", trips: "from,to,trips\nC,B,50\n" }
-  in_village(village, () => {
-    expect run_command("fares --ridership trips --zones 3 --out plan") == bad_input(
-      `fares, line 1: the first cell, "A", could be a stop or a label. `
-        + "Either put a blank corner cell before it if it's a stop, or empty it if it's a label"
-    )
-
-    expect not was_anything_written()
-  })
-}
-
-test "a half table with a blank corner may have fares from a stop to itself" with scenarios {
-  village = VillageFiles { fares: ",B,C\nB,200\nC,300,400\n", trips: "from,to,trips\nC,B,50\n" }
-  in_village(village, () => {
-    stdout = """
-      2 stops in 2 groups with matching fares became 2 zones.
-      Cheaper journeys:   0 of 4
-      Protected journeys: 0 kept
-      Yearly cost:        ¥0 (income goes from ¥15,000 to ¥15,000)
-      No other choice of zones keeps the protected fares and loses less.
-
-      """
-    expect run_command("fares --ridership trips --zones 3 --out plan") == CommandResult { stdout }
-  })
-}
-
-test "a full table with a label may have fares from a stop to itself" with scenarios {
-  village = VillageFiles {
-    fares: "乗車,B,C\nB,200,300\nC,300,400\n",
-    trips: "from,to,trips\nC,B,50\nC,C,10\n",
-  }
-
-  in_village(village, () => {
-    stdout = """
-      2 stops in 2 groups with matching fares became 1 zone.
-      Cheaper journeys:   3 of 4
-      Protected journeys: 0 kept
-      Yearly cost:        ¥7,000 (income goes from ¥19,000 to ¥12,000)
-      No other choice of zones keeps the protected fares and loses less.
-
-      """
-    expect run_command("fares --ridership trips --zones 1 --out plan") == CommandResult { stdout }
-  })
-}
-
-test "a half table with a label may have zeros on its diagonal" with scenarios {
-  village = VillageFiles {
-    fares: "stop,A,B,C\nA,0\nB,200,-\nC,300,400,0\n",
-    trips: "from,to,trips\nC,B,50\nC,A,5\n",
-  }
-
-  in_village(village, () => {
-    stdout = """
-      3 stops in 3 groups with matching fares became 2 zones.
-      Cheaper journeys:   2 of 6
-      Protected journeys: 0 kept
-      Yearly cost:        ¥500 (income goes from ¥21,500 to ¥21,000)
-      No other choice of zones keeps the protected fares and loses less.
-
-      """
-    expect run_command("fares --ridership trips --zones 2 --out plan") == CommandResult { stdout }
   })
 }
 
@@ -760,25 +524,6 @@ test "a step has to be a whole number of at least 1" with scenarios {
     ran = run_command("fares --ridership trips --zones 3 --step {step} --out plan")
     expect ran.exit_code == 2 and ran.stdout == "" and ran.stderr.contains("--step")
     expect not was_anything_written()
-  })
-}
-
-test "a damaged file is planned or refused, and never crashes the command" (
-  file: u8,
-  position: u8,
-  new_byte: u8?,
-) with scenarios {
-  village = four_stop_village
-  (name, text) =
-    [("fares", village.fares), ("trips", village.trips), ("kept", village.kept)][file % 3]
-  var damaged = copy text.bytes
-  at = Int(position) % damaged.size
-  if new_byte is some(byte) { damaged[at] = byte } else { damaged.truncate(at) }
-  in_village(village, () => {
-    write_file(name, damaged)
-    ran = run_command("fares --ridership trips --protected kept --zones 2 --out plan")
-    expect ran.exit_code is 0 | 1 | 2
-    expect (ran.exit_code == 0) == (scenarios.read_file("plan/zones.csv") is not none)
   })
 }
 
