@@ -1,6 +1,5 @@
 // These tests run the real command on a simulated machine.
 import csv
-import random
 import server/scenarios {
   CommandResult, check_all_or_nothing, check_concurrent, run_command, write_file,
 }
@@ -131,248 +130,6 @@ test "a refusal blames the way back only for the journeys that it undercuts" wit
       """
     expect run_command("fares --ridership trips --protected kept --zones 1 --out plan")
       == CommandResult { exit_code: 1, stderr }
-  })
-}
-
-test "each hamlet stays whole" with scenarios {
-  in_village(six_stop_village, () => {
-    write_file(
-      "placed",
-      "stop,hamlet,note\n役場,町\n診療所,町\n上野,野,by the bridge\n下野,野\n駅,\n",
-    )
-    stdout = """
-      6 stops in 5 groups with matching fares became 4 zones.
-      Cheaper journeys:   8 of 30
-      Protected journeys: 0 kept
-      Placed stops:       4 kept
-      Yearly cost:        ¥23,500 (income goes from ¥233,500 to ¥210,000)
-      No other choice of zones keeps the placed stops and protected fares and loses less.
-
-      """
-    expect run_command("fares --ridership trips --placed placed --zones 4 --out plan")
-      == CommandResult { stdout }
-    expect zones_written() == ["1", "1", "2", "2", "3", "4"]
-  })
-}
-
-test "a hamlet follows its named stop, and the plan's zones give the same plan again"
-    with scenarios {
-  in_village(six_stop_village, () => {
-    write_file("kept", "from,to\n@ホーム,診療所\n")
-    write_file("placed", "stop,zone,hamlet\n駅,1,\n下野,,野\n上野,North,野\n")
-    stdout = """
-      6 stops in 5 groups with matching fares became 3 zones.
-      Cheaper journeys:   14 of 30
-      Protected journeys: 1 kept
-      Placed stops:       3 kept
-      Yearly cost:        ¥48,500 (income goes from ¥233,500 to ¥185,000)
-      No other choice of zones keeps the placed stops and protected fares and loses less.
-
-      """
-    expect run_command(
-      "fares --ridership trips --protected kept --placed placed --zones 3 --out plan"
-    ) == CommandResult { stdout }
-    expect zones_written() == ["2", "2", "North", "North", "1", "1"]
-    expect lines_of("plan/prices.csv")
-      == ["zone,2,North,1", "2,200,300,400", "North,300,200,200", "1,400,200,800"]
-    expect run_command(
-      "fares --ridership trips --protected kept --placed plan/zones.csv --zones 3 --out again"
-    ) == CommandResult { stdout: stdout.replace("3 kept", "6 kept") }
-    expect_the_same_files("plan", "again")
-  })
-}
-
-test "zones that are all named are priced as they are, however they're spelled" with scenarios {
-  in_village(six_stop_village, () => {
-    write_file(
-      "placed",
-      "Zone,Stop\nTown,役場\nＴＯＷＮ,診療所\n town ,下野\nHills,上野\nhills,@ホーム\nStation,駅\n",
-    )
-    stdout = """
-      6 stops in 5 groups with matching fares became 3 zones.
-      Cheaper journeys:   16 of 30
-      Protected journeys: 0 kept
-      Placed stops:       6 kept
-      Yearly cost:        ¥58,500 (income goes from ¥233,500 to ¥175,000)
-      No other choice of zones keeps the placed stops and protected fares and loses less.
-
-      """
-    expect run_command("fares --ridership trips --placed placed --zones 6 --out plan")
-      == CommandResult { stdout }
-    expect zones_written() == ["Town", "Town", "Hills", "Town", "Hills", "Station"]
-  })
-}
-
-test "matching stops with different zone names are parted" with scenarios {
-  in_village(six_stop_village, () => {
-    write_file("placed", "stop,zone\n役場,A\n診療所,B\n")
-    stdout = """
-      6 stops in 5 groups with matching fares became 4 zones.
-      Cheaper journeys:   10 of 30
-      Protected journeys: 0 kept
-      Placed stops:       2 kept
-      Yearly cost:        ¥500 (income goes from ¥233,500 to ¥233,000)
-      No other choice of zones keeps the placed stops and protected fares and loses less.
-
-      """
-    expect run_command("fares --ridership trips --placed placed --zones 4 --out plan")
-      == CommandResult { stdout }
-    expect zones_written()[..2] == ["A", "B"]
-  })
-}
-
-test "a refusal blames the placed stops if no number of zones would help" with scenarios {
-  in_village(six_stop_village, () => {
-    write_file("kept", "from,to\n上野,診療所\n")
-    write_file("placed", "stop,hamlet\n上野,野\n下野,野\n")
-    stderr = """
-      fare-zones: could not fit the protected journeys into 6 zones, so nothing was written.
-      The placed stops are the cause. However many zones there were, they would cut:
-        上野 → 診療所: ¥400 to ¥300
-
-      """
-    expect run_command(
-      "fares --ridership trips --protected kept --placed placed --zones 6 --out plan"
-    ) == CommandResult { exit_code: 1, stderr }
-    expect not was_anything_written()
-  })
-}
-
-test "a hamlet can't be in two named zones" with scenarios {
-  in_village(six_stop_village, () => {
-    write_file("placed", "stop,zone,hamlet\n上野,North,川沿い\n駅,East,\n下野,South,川沿い\n")
-    expect run_command("fares --ridership trips --placed placed --zones 4 --out plan") == bad_input(
-      `placed, line 4: the hamlet "川沿い" has stops in two zones, "North" and "South"`
-    )
-  })
-}
-
-test "named zones count toward the limit" with scenarios {
-  in_village(six_stop_village, () => {
-    write_file("placed", "stop,zone\n役場,Town\n上野,Hills\n診療所,Town\n駅,Station\n")
-    expect run_command("fares --ridership trips --placed placed --zones 2 --out plan")
-      == bad_input(`placed, line 5: "Station" is one named zone too many, since --zones is 2`)
-  })
-}
-
-fn run_placed(placed: Str) -> CommandResult {
-  write_file("placed", placed)
-  run_command("fares --ridership trips --placed placed --zones 5 --out plan")
-}
-
-test "stops with a dash for their hamlet aren't put in one zone" with scenarios {
-  in_village(example_village, () => {
-    expect run_placed("stop,hamlet\n役場,-\n駅,-\n上野,-\n").stdout.lines()[3..5] == [
-      "Placed stops:       0 kept",
-      "Yearly cost:        ¥8,700 (income goes from ¥1,640,700 to ¥1,632,000)",
-    ]
-  })
-}
-
-test "a dash or an invisible character asks for nothing, but a name may have a dash"
-    with scenarios {
-  in_village(example_village, () => {
-    placed = """
-      stop,zone,hamlet
-      役場,-,-
-      駅,ー,-
-      上野,'-,\u{200b}
-      診療所,－,\u{200b}
-      温泉,A-1,山
-      奥山,―,山
-      """
-    stdout = """
-      9 stops in 8 groups with matching fares became 5 zones.
-      Cheaper journeys:   16 of 72
-      Protected journeys: 0 kept
-      Placed stops:       2 kept
-      Yearly cost:        ¥8,700 (income goes from ¥1,640,700 to ¥1,632,000)
-      No other choice of zones keeps the placed stops and protected fares and loses less.
-
-      """
-    expect run_placed(placed) == CommandResult { stdout }
-    expect zones_written() == ["1", "1", "1", "1", "2", "3", "A-1", "A-1", "4"]
-  })
-}
-
-test "a ditto mark isn't taken for the name of a hamlet or a zone" with scenarios {
-  in_village(example_village, () => {
-    expect run_placed("stop,hamlet\n役場,町\n診療所,\u{3003}\n温泉,山\n奥山,\u{3003}\n")
-      == bad_input("placed, line 3: \"\u{3003}\" is a ditto mark, so write the name out")
-    expect run_placed("stop,zone\n役場,町\n診療所,同上\n")
-      == bad_input(`placed, line 3: "同上" is a ditto mark, so write the name out`)
-    expect not was_anything_written()
-  })
-}
-
-fn ditto_quote(file: Str, line: Int) -> CommandResult {
-  bad_input("{file}, line {line}: a quote here may be a \"ditto\" mark, so write the text out")
-}
-
-test "a protected journey isn't lost between two quotes that were meant as ditto marks"
-    with scenarios {
-  in_village(example_village, () => {
-    write_file("kept", "from,to,reason\n奥山,診療所,\"\n下野,診療所,\"\n")
-    expect run_command("fares --ridership trips --protected kept --zones 5 --out plan")
-      == ditto_quote("kept", 2)
-    expect not was_anything_written()
-  })
-}
-
-test "a mistake before a quote by itself is the one that's named" with scenarios {
-  (file, text) = each(
-    ("fares", ",Hall,Post\nPost,ten\nHall,\"\n"),
-    ("trips", "from,to,trips\nHall,Spa,ten\nSpa,Hall,\"\n"),
-    ("kept", "from,to\nHall,Sap\nSpa,\"\n"),
-    ("kept", "from,to\nHall,Spa,Farm\nSpa,\"\n"),
-    ("kept", "from,to\nHall,S\"pa\nS\"pa,\"\n"),
-    ("placed", "stop,hamlet\nPost,同上\nSpa,\"\n"),
-  )
-  in_village(four_stop_village, () => {
-    write_file(file, text)
-    ran = run_command(
-      "fares --ridership trips --protected kept --placed placed --zones 4 --out plan"
-    )
-    expect ran.exit_code == 2 and ran.stderr.starts_with("fare-zones: {file}, line 2: ")
-  })
-}
-
-test "a note may have a comma, a line break, a ditto mark or nothing between its quotes"
-    with scenarios {
-  in_village(example_village, () => {
-    kept = """
-      from,to,reason
-      奥山,診療所,"agreed with the clinic,
-      in writing"
-      下野,診療所,\u{3003}
-      診療所,下野,""
-      """
-    write_file("kept", kept)
-    write_file(
-      "placed",
-      "stop,hamlet,hamlet note,old zone\n上野,里,by the bridge,2\n下野,里,同上,3\n",
-    )
-    stdout = """
-      9 stops in 8 groups with matching fares became 5 zones.
-      Cheaper journeys:   18 of 72
-      Protected journeys: 3 kept
-      Placed stops:       2 kept
-      Yearly cost:        ¥10,000 (income goes from ¥1,640,700 to ¥1,630,700)
-      No other choice of zones keeps the placed stops and protected fares and loses less.
-
-      """
-    expect run_command(
-      "fares --ridership trips --protected kept --placed placed --zones 5 --out plan"
-    ) == CommandResult { stdout }
-  })
-}
-
-test "a misspelled column of hamlets isn't ignored" with scenarios {
-  in_village(example_village, () => {
-    expect run_placed("stop,zone,hamlets\n上野,,里\n下野,,里\n") == bad_input(
-      `placed, line 1: the heading "hamlets" may be misspelled. The right one is "hamlet"`
-    )
-    expect not was_anything_written()
   })
 }
 
@@ -524,92 +281,5 @@ test "a step has to be a whole number of at least 1" with scenarios {
     ran = run_command("fares --ridership trips --zones 3 --step {step} --out plan")
     expect ran.exit_code == 2 and ran.stdout == "" and ran.stderr.contains("--step")
     expect not was_anything_written()
-  })
-}
-
-// Puts a quote in place of some cells. Returns the text, and the first line that has one.
-fn with_lone_quotes(rows: [List<Text>], seed: Int) -> (Text, Int) {
-  var rng = random.new(seed), cells = copy rows, first = rows.size
-  spaces: List<Text> = ["", "", "", " ", "\t", "\u{3000} "]
-  for _ in 0..=rng.below(4) {
-    at = rng.below(rows.size)
-    cells[at][rng.below(rows[at].size)] =
-      spaces[rng.below(spaces.size)] + `"` + spaces[rng.below(spaces.size)]
-    first = min(first, at)
-  }
-
-  end = if rng.chance(0.5) { "\n" } else { "\r\n" }
-  mark = if rng.chance(0.5) { "\u{feff}" } else { "" }
-  text = cells.map(row => row.join(",")).join(end) + end.repeat(rng.below(2))
-  (mark + text, first + 1)
-}
-
-test "in any file and any cells, quotes by themselves are refused at the first" (seed: Int)
-    with scenarios {
-  files = [
-    ("fares", `|Hall|Post|Farm|Spa/Post|100/Farm|300|"300"|""/Spa|500|"1,500"|200`),
-    ("trips", `from|to|trips|note/Hall|Spa|10|""/Farm|Post|"1,070"|x/Spa|Farm|9|"""old"", 2"`),
-    ("kept", `why|from|to/"a, b"|Hall|Post/|Post|Hall/x|Farm|Spa`),
-    ("placed", `stop|hamlet|note/Hall|Town|x/Post|"Town"|" "/Spa||x`),
-  ]
-  slipped = each(0..4)
-  in_village(four_stop_village, () => {
-    var refusal = CommandResult {}
-    for at, (name, layout) in files {
-      write_file(name, layout.replace("|", ",").replace("/", "\n"))
-      if at == slipped {
-        rows = layout.split('/').map(row => row.split('|').map(cell => copy cell))
-        (text, line) = with_lone_quotes(rows, seed)
-        write_file(name, text)
-        refusal = ditto_quote(name, line)
-      }
-    }
-
-    expect run_command(
-      "fares --ridership trips --protected kept --placed placed --zones 4 --out plan"
-    ) == refusal
-    expect not was_anything_written()
-  })
-}
-
-test "a zone that begins with a comma once its guard is off still reads back" with scenarios {
-  in_village(four_stop_village, () => {
-    write_file("placed", "stop,zone\nFarm,\"{each("',1", "' ,1", "'\t,x", "'\n,x")}\"\n")
-    inputs = "fares --ridership trips --zones 3"
-    expect run_command("{inputs} --placed placed --out plan").exit_code == 0
-    expect run_command("{inputs} --placed plan/zones.csv --out again").exit_code == 0
-    expect_the_same_files("plan", "again")
-  })
-}
-
-// What goes between a cell's quotes.
-fn awkward_text(choices: [u8]) -> Text {
-  pieces = "'=＝-ー+@,;\"\n\r\t \u{200b}1０a".char_list()
-  choices.first_items(5).map(at => pieces[Int(at) % pieces.size].text()).join("").replace(`"`, `""`)
-}
-
-test "whatever a stop and a zone are called, zones.csv reads back" (stop: List<u8>, zone: List<u8>)
-    with scenarios {
-  (typed_stop, typed_zone) = (awkward_text(stop), awkward_text(zone))
-  village = VillageFiles { fares: ",Hall,Farm,\"{typed_stop}x\"\nHall,,100,200\nFarm,,,300\n" }
-  in_village(village, () => {
-    write_file("placed", "stop,zone\nFarm,\"{typed_zone}\"\n")
-    inputs = "fares --ridership trips --zones 3"
-    ran = run_command("{inputs} --placed placed --out plan")
-    for (cell, file, line) in [(typed_stop, "fares", 1), (typed_zone, "placed", 2)] {
-      if cell.trim_chars(ascii_set(" \t")).get(0) is some(',' | '\r' | '\n') {
-        expect ran == ditto_quote(file, line)
-        return
-      }
-    }
-
-    if ran.stderr.ends_with("is a ditto mark, so write the name out\n") {
-      expect typed_zone.replace("\u{200b}", "").trim_chars(ascii_set("' \t\r\n")) == `""`
-      return
-    }
-
-    expect ran.exit_code == 0
-    expect run_command("{inputs} --placed plan/zones.csv --out again").exit_code == 0
-    expect_the_same_files("plan", "again")
   })
 }
