@@ -1,6 +1,6 @@
 // The fare table's first cell, which may be blank, a label, or a stop if the corner was left out.
 import server/scenarios { CommandResult, run_command }
-import ../main { VillageFiles, bad_input, in_village, was_anything_written }
+import ../main { VillageFiles, bad_input, in_village, rows_of, was_anything_written }
 
 test "a half table with no corner doesn't lose its first stop" with scenarios {
   village = VillageFiles { fares: "A,B,C\nB,200\nC,300,400\n", trips: "from,to,trips\nC,B,50\n" }
@@ -11,6 +11,15 @@ test "a half table with no corner doesn't lose its first stop" with scenarios {
     )
 
     expect not was_anything_written()
+  })
+}
+
+// This is the limit that README.md warns of: the file is also a table of B, C and D with a label.
+test "a half table with no corner and a way back filled in is read as having a label"
+    with scenarios {
+  in_village(VillageFiles { fares: "A,B,C,D\nB,200,,450\nC,300,400\nD,500,600,700\n" }, () => {
+    expect run_command("fares --ridership trips --zones 4 --out plan").exit_code == 0
+    expect rows_of("plan/zones.csv")[1..].map(row => row[0]) == ["B", "C", "D"]
   })
 }
 

@@ -1,7 +1,7 @@
 // A quote that was typed for "the same as above", which CSV would take to open a cell.
 import random
 import server/scenarios { CommandResult, run_command, write_file }
-import ../main { bad_input, in_village, was_anything_written }
+import ../main { VillageFiles, bad_input, in_village, was_anything_written }
 import ./villages { example_village, four_stop_village }
 
 pub fn lone_quote_at(file: Str, line: Int) -> CommandResult {
@@ -33,6 +33,36 @@ test "a mistake before a quote by itself is the one that's named" with scenarios
       "fares --ridership trips --protected kept --placed placed --zones 4 --out plan"
     )
     expect ran.exit_code == 2 and ran.stderr.starts_with("fare-zones: {file}, line 2: ")
+  })
+}
+
+test "an unknown stop above two lone quotes is named, and nothing is written" with scenarios {
+  in_village(four_stop_village, () => {
+    write_file("kept", "from,to,reason\nHall,Sap,agreed\nPost,Spa,\"\nFarm,Spa,\"\n")
+    expect run_command("fares --ridership trips --protected kept --zones 2 --out plan")
+      == bad_input(`kept, line 2: "Sap" isn't one of the stops along the top of the fare table`)
+    expect not was_anything_written()
+  })
+}
+
+test "a lone quote is named before a mistake in the fare table as a whole" with scenarios {
+  above = each("A,B,C\nB,200\n", ",A,B,C\nA,,0\nB,200\n", ",A,B,C\nB,200\n", ",A\n")
+  in_village(VillageFiles { fares: above + "C,\"\n" }, () => {
+    expect run_command("fares --ridership trips --zones 2 --out plan")
+      == lone_quote_at("fares", above.count("\n") + 1)
+  })
+}
+
+test "the cells before a lone quote in its own row only have to be CSV" with scenarios {
+  in_village(four_stop_village, () => {
+    command = "fares --ridership trips --protected kept --zones 2 --out plan"
+    write_file("kept", "from,to\nHall,Spa\nSap,\"a\rb\nc\",extra,\"\n")
+    expect run_command(command) == lone_quote_at("kept", 4)
+
+    write_file("kept", "from,to\nHall,Spa\n\"Sp\"a,\"\n")
+    ran = run_command(command)
+    expect ran.exit_code == 2 and ran.stderr.starts_with("fare-zones: kept, line 3: ")
+    expect ran != lone_quote_at("kept", 3)
   })
 }
 

@@ -50,3 +50,32 @@ test "the summary points out fares that differ by direction" with scenarios {
       == "Note: 1 journey costs more than the way back, and the app has one price for both ways."
   })
 }
+
+test "the files may be as a spreadsheet saves them, with names typed in any way" with scenarios {
+  village = VillageFiles {
+    fares: "\u{feff},役場,バス停,\"Clinic, east\",駅\r\n"
+      + "駅,\"¥1,200\",１１００円,1000,\r\n"
+      + ",,,,\r\n"
+      + "ﾊﾞｽ停,300,,,\r\n"
+      + "\"CLINIC, EAST\",400円,￥２００,,\r\n",
+    trips: "\u{feff}Month,Trips,To,From\r\n"
+      + "4,\"1,000\",駅,役場\r\n"
+      + "5,２５０,駅, 役場 \r\n"
+      + "4,40,駅,ﾊﾞｽ停\r\n"
+      + "4,300,役場,\"clinic, east\"\r\n"
+      + "5,7,駅,\"Clinic, east\"\r\n",
+  }
+
+  in_village(village, () => {
+    stdout = """
+      4 stops in 4 groups with matching fares became 3 zones.
+      Cheaper journeys:   4 of 12
+      Protected journeys: 0 kept
+      Yearly cost:        ¥34,000 (income goes from ¥1,671,000 to ¥1,637,000)
+      No other choice of zones keeps the protected fares and loses less.
+
+      """
+    expect run_command("fares --ridership trips --zones 3 --out plan") == CommandResult { stdout }
+    expect zones_written() == ["1", "2", "2", "3"]
+  })
+}

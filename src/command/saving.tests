@@ -2,8 +2,8 @@
 import server/scenarios {
   CommandResult, check_all_or_nothing, check_concurrent, run_command, write_file,
 }
-import ../main { in_village, lines_of }
-import ./villages { four_stop_village }
+import ../main { expect_the_same_files, in_village, lines_of }
+import ./villages { example_village, four_stop_village }
 
 test "an earlier plan or an input is never overwritten" with scenarios {
   in_village(four_stop_village, () => {
@@ -43,4 +43,18 @@ test "two runs at once don't mix their files" with scenarios {
       "fares --ridership trips --zones 3 --out plan",
     ),
   )
+}
+
+test "a second run leaves the first one's plan as it was" with scenarios {
+  in_village(example_village, () => {
+    inputs = "fares --ridership trips --protected kept --zones 5"
+    expect run_command("{inputs} --out plan").exit_code == 0
+    expect run_command("{inputs} --out twin").exit_code == 0
+    expect run_command("fares --ridership trips --zones 4 --out plan") == CommandResult {
+      exit_code: 3,
+      stderr: "fare-zones: can't create the folder plan: it already exists\n",
+    }
+
+    expect_the_same_files("plan", "twin")
+  })
 }

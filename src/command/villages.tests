@@ -3,9 +3,14 @@ import ../main { VillageFiles }
 
 const example_fares: Str = embed "../../example/fares.csv"
 const example_trips: Str = embed "../../example/ridership.csv"
+const example_kept: Str = embed "../../example/protected.csv"
 
 // The village in README.md.
-pub const example_village = VillageFiles { fares: example_fares, trips: example_trips }
+pub const example_village = VillageFiles {
+  fares: example_fares,
+  trips: example_trips,
+  kept: example_kept,
+}
 
 // Hall and Post have matching fares, and have to be parted to keep the protected one in two zones.
 pub const four_stop_village = VillageFiles {
