@@ -1,6 +1,6 @@
 // Reads the old fare table: a grid with the stops along the top and down the side.
 import csv
-import ./sheet { Problem, Row }
+import ./sheet { Problem, Row, Sheet }
 import ./village { Journey, Stop, Yen, max_fare }
 
 // A dash is `:blank`. The word "free" and the number 0 are the same fare, but only 0 can be filler.
@@ -28,11 +28,11 @@ const words_for_free: List<Text> = ["free", "無料"]
 
 pub fn FareTable.read(bytes: [u8]) -> FareTable {
   claim if succeeds { result.stops.size >= 2 }
-  claim if succeeds and sheet.read(bytes) returns grid { grid.ditto is none }
+  claim if succeeds { not sheet.has_lone_quote(bytes) }
 
   // A ride that the file calls free is read as free, wherever its cell is.
-  claim if succeeds and sheet.read(bytes) returns grid {
-    every row in grid.rows { result.has_free_rides_of(row) }
+  claim if succeeds {
+    sheet.contents(bytes) is some(grid) and every row in grid.rows { result.has_free_rides_of(row) }
   }
 
   // The app has one price for both ways, so a free way back makes a paid journey free too. That
@@ -45,25 +45,37 @@ pub fn FareTable.read(bytes: [u8]) -> FareTable {
     }
   }
 
-  grid = sheet.read(bytes)
+  (header, fares) = sheet.read(bytes, grid => (copy grid.header, FareTable.of_rows(grid)))
+
+  // These are about the table as a whole, so they wait until every row has been read.
+  fares.check_corner(header)
+  if fares.stops.size < 2 { fail too_few_stops(header) }
+  fares.check_zeros()
+  fares
+}
+
+fn FareTable.of_rows(grid: Sheet) -> FareTable {
+  claim if succeeds {
+    every row in grid.rows { result.has_free_rides_of(row) }
+  }
+
   var fares = FareTable {}
   for name in grid.header.cells[1..] { fares.add_stop(name, grid.header) }
-
-  // Too few stops is the cause of any mistake in the rows, but may be due to a missing corner.
-  too_few = grid.header.problem("expected a corner cell and then two or more stops, between commas")
   for at, row in grid.rows {
     invariant every done in grid.rows[..at] { fares.has_free_rides_of(done) }
 
+    // Too few stops is the cause of any mistake in the rows. Otherwise it isn't reported yet, since
+    // it may be due to a missing corner.
     fares.add_row(row) catch problem {
-      fail if fares.stops.size < 2 { too_few } else { problem }
+      fail if fares.stops.size < 2 { too_few_stops(grid.header) } else { problem }
     }
   }
 
-  grid.check_is_whole()
-  fares.check_corner(grid.header)
-  if fares.stops.size < 2 { fail too_few }
-  fares.check_zeros()
   fares
+}
+
+fn too_few_stops(header: Row) -> Problem {
+  header.problem("expected a corner cell and then two or more stops, between commas")
 }
 
 spec fn FareTable.has_free_rides_of(self, row: Row) -> Bool {

@@ -1,6 +1,6 @@
 // Reads the two files that list journeys by their stops: the ridership and the protected journeys.
 import ./fare_table { FareTable }
-import ./sheet { Row, column }
+import ./sheet { Row, Sheet, column }
 import ./village { Journey, Stop, Trips, max_yearly_trips }
 
 type Ends = (Stop, Stop)
@@ -11,14 +11,22 @@ pub fn read_ridership(bytes: [u8], fares: FareTable, edit journeys: [Journey]) {
     journey == Journey { ..(old journeys)[at], trips: journey.trips }
   }
 
+  claim if succeeds { not sheet.has_lone_quote(bytes) }
+
   // A journey's trips are the total of the rows that name it.
-  claim if succeeds and sheet.read(bytes) returns list {
-    list.ditto is none and every journey in journeys {
+  claim if succeeds {
+    sheet.contents(bytes) is some(list) and every journey in journeys {
       journey.trips == list.rows.sum(row => trips_for(row, list.header, fares, journey.ends()))
     }
   }
 
-  list = sheet.read(bytes)
+  trips_by_ends = sheet.read(bytes, list => total_trips(list, fares))
+  for edit journey in journeys {
+    journey.trips = trips_by_ends.get((journey.from, journey.to)) else 0
+  }
+}
+
+fn total_trips(list: Sheet, fares: FareTable) -> Map<Ends, Trips> {
   (from, to) = (column(list.header, "from"), column(list.header, "to"))
   trips_column = column(list.header, "trips")
 
@@ -43,10 +51,7 @@ pub fn read_ridership(bytes: [u8], fares: FareTable, edit journeys: [Journey]) {
     trips_by_ends.get_or_insert(ends, 0) += trips
   }
 
-  list.check_is_whole()
-  for edit journey in journeys {
-    journey.trips = trips_by_ends.get((journey.from, journey.to)) else 0
-  }
+  trips_by_ends
 }
 
 // Marks the journeys that are listed as protected.
@@ -55,15 +60,23 @@ pub fn read_protected(bytes: [u8], fares: FareTable, edit journeys: [Journey]) {
     journey == Journey { ..(old journeys)[at], is_protected: journey.is_protected }
   }
 
+  claim if succeeds { not sheet.has_lone_quote(bytes) }
+
   // A journey is protected just when a row names it.
-  claim if succeeds and sheet.read(bytes) returns list {
-    list.ditto is none and every journey in journeys {
+  claim if succeeds {
+    sheet.contents(bytes) is some(list) and every journey in journeys {
       journey.is_protected
         == any row in list.rows { names(row, list.header, fares, journey.ends()) }
     }
   }
 
-  list = sheet.read(bytes)
+  protected = sheet.read(bytes, list => listed_ends(list, fares))
+  for edit journey in journeys {
+    journey.is_protected = protected.has((journey.from, journey.to))
+  }
+}
+
+fn listed_ends(list: Sheet, fares: FareTable) -> Set<Ends> {
   (from, to) = (column(list.header, "from"), column(list.header, "to"))
 
   var protected = Set<Ends>()
@@ -77,10 +90,7 @@ pub fn read_protected(bytes: [u8], fares: FareTable, edit journeys: [Journey]) {
     _ = protected.add(ends)
   }
 
-  list.check_is_whole()
-  for edit journey in journeys {
-    journey.is_protected = protected.has((journey.from, journey.to))
-  }
+  protected
 }
 
 // Whether a row is about the journey with these ends.

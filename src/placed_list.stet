@@ -5,7 +5,7 @@ import unicode
 import ./fare_table { FareTable }
 import ./placing { Place, Placing }
 import ./plan { ZoneLimit }
-import ./sheet { Row, column, optional_column }
+import ./sheet { Row, Sheet, column, optional_column }
 import ./village { Stop }
 
 // Each name as it was first spelled, by its key.
@@ -16,9 +16,14 @@ const ditto_keys: List<Text> = ["\u{3003}", "同上", "ditto", `"`, "\u{201d}"]
 // Fails at the first row that's at fault.
 pub fn read(bytes: [u8], fares: FareTable, limit: ZoneLimit) -> Placing {
   claim if succeeds { result.is_for(fares.stops.size, limit) }
-  claim if succeeds and sheet.read(bytes) returns list { list.ditto is none }
+  claim if succeeds { not sheet.has_lone_quote(bytes) }
 
-  list = sheet.read(bytes)
+  sheet.read(bytes, list => read_rows(list, fares, limit))
+}
+
+fn read_rows(list: Sheet, fares: FareTable, limit: ZoneLimit) -> Placing {
+  claim if succeeds { result.is_for(fares.stops.size, limit) }
+
   stop_column = column(list.header, "stop")
   (zone_column, hamlet_column) =
     (optional_column(list.header, "zone"), optional_column(list.header, "hamlet"))
@@ -58,7 +63,6 @@ pub fn read(bytes: [u8], fares: FareTable, limit: ZoneLimit) -> Placing {
     places[stop] = place
   }
 
-  list.check_is_whole()
   Placing { places, zone_names: zones.values() }
 }
 
@@ -89,7 +93,7 @@ fn name_in(row: Row, at: Size?, edit spellings: Spellings) -> Text? {
 }
 
 // A name keeps its guard before a comma. Otherwise zones.csv would have a quote and then a comma,
-// and be refused for a ditto mark.
+// and be refused for a lone quote.
 fn unguarded(cell: Str) -> Text {
   name = copy unicode.trim(csv.unescape_formula(cell))
   if name.starts_with(",") { "'{name}" } else { name }

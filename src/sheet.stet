@@ -7,13 +7,9 @@ pub data Problem { line: Size? = none, message: Text }
 
 pub data Row { line: Size, cells: List<Text> }
 
-// The rows stop short at a quote that may be a ditto mark. A reader looks for its own mistakes in
-// them, which come earlier in the file, and then has to call `check_is_whole`.
-pub data Sheet { header: Row, rows: List<Row>, ditto: Problem? = none }
-
-pub fn Sheet.check_is_whole(self) {
-  if @ditto is some(problem) { fail problem }
-}
+// Each cell is trimmed, and the blank rows and trailing blank cells that spreadsheets add are left
+// out.
+pub data Sheet { header: Row, rows: List<Row> }
 
 // A cell past the end of the row is blank.
 pub fn Row.cell(self, column: Size) -> Str {
@@ -22,14 +18,38 @@ pub fn Row.cell(self, column: Size) -> Str {
 
 pub fn Row.problem(self, message: Str) -> Problem { Problem { line: @line, message } }
 
-// Trims each cell, and leaves out the blank rows and trailing blank cells that spreadsheets add.
-pub fn read(bytes: [u8]) -> Sheet {
+// Passes a file's sheet to `read_rows`, and returns its answer. A file with a lone quote always
+// fails, but `read_rows` first gets the rows above the quote, so that a mistake in them is the one
+// that's reported.
+pub fn read<T: Owned>(bytes: [u8], read_rows: fn(Sheet) -> T fails Problem) -> T {
   text = bytes.utf8() else fail Problem { message: "this isn't UTF-8. Save it as \"CSV UTF-8\"" }
-  var (rows, ditto) = rows_before_ditto(text) catch e {
-    fail Problem { line: e.line, message: "{e.kind.message()}" }
+  if find_lone_quote(text) is some(quote) {
+    // The cells before it in its own row have to be CSV, but aren't enough to make a row.
+    var above = filled_rows(text[..quote.cell_start])
+    row_line = line_at(text, quote.row_start)
+    above.retain(row => row.line < row_line)
+    if not above.is_empty() { _ = read_rows(Sheet.of(above)) }
+    fail Problem {
+      line: line_at(text, quote.cell_start),
+      message: `a quote here may be a "ditto" mark, so write the text out`,
+    }
   }
 
-  if rows.is_empty() { fail ditto else Problem { message: "the file is empty" } }
+  read_rows(Sheet.of(filled_rows(text)))
+}
+
+// The sheet of a whole file, for the readers' claims.
+pub spec fn contents(bytes: [u8]) -> Sheet? {
+  text = try bytes.utf8()
+  if filled_rows(text) returns rows and Sheet.of(rows) returns whole { whole } else { none }
+}
+
+pub spec fn has_lone_quote(bytes: [u8]) -> Bool {
+  bytes.utf8() is some(text) and find_lone_quote(text) is not none
+}
+
+fn Sheet.of(take rows: List<Row>) -> Sheet {
+  if rows.is_empty() { fail Problem { message: "the file is empty" } }
   header = rows.remove(0)
 
   // An unquoted 1,200 moves the rest of its row along, so even an extra cell that's blank counts.
@@ -37,34 +57,32 @@ pub fn read(bytes: [u8]) -> Sheet {
     fail row.problem("this row has more cells than the first row")
   }
 
-  Sheet { header: header.unpadded(), rows: rows.map(row => row.unpadded()), ditto }
+  Sheet { header: header.unpadded(), rows: rows.map(row => row.unpadded()) }
 }
 
-// CSV takes a quote that's typed for "the same as above" to open a cell, which swallows every row
-// up to the next one. So reading stops at the row that has one.
-fn rows_before_ditto(text: Str) -> (List<Row>, Problem?) {
-  at = find_ditto_cell(text) else return (filled_rows(text), none)
+// A quote that may have been typed by itself, for "the same as above". CSV would take it to open a
+// cell, which swallows every row up to the next quote. The fields are positions in the text.
+type LoneQuote { row_start: Size, cell_start: Size }
 
-  // The word stands in for the quote, so that the row to drop is there even if it starts with it.
-  var rows = filled_rows(text[..at] + "ditto")
-  _ = rows.pop()
-  message = `a quote here may be a "ditto" mark, so write the text out`
-  (rows, Problem { line: text[..at].count("\n") + 1, message })
-}
-
-fn find_ditto_cell(text: Str) -> Size? {
-  var cell_start = text.size - text.trim_prefix("\u{feff}").size, is_quoted = false
+fn find_lone_quote(text: Str) -> LoneQuote? {
+  var cell_start = text.size - text.trim_prefix("\u{feff}").size, row_start = 0, is_quoted = false
   for at, byte in text.bytes {
-    if at == cell_start and starts_with_ditto(text[at..]) { return at }
+    if at == cell_start and starts_with_lone_quote(text[at..]) {
+      return LoneQuote { row_start, cell_start }
+    }
+
     if byte == '"' { is_quoted = not is_quoted }
-    if byte is ',' | '\n' and not is_quoted { cell_start = at + 1 }
+    if byte is ',' | '\n' and not is_quoted {
+      cell_start = at + 1
+      if byte == '\n' { row_start = cell_start }
+    }
   }
 
   none
 }
 
 // Whether there's a quote, and then a comma or the end of the line, apart from spaces.
-fn starts_with_ditto(text: Str) -> Bool {
+fn starts_with_lone_quote(text: Str) -> Bool {
   after_spaces(text).strip_prefix(`"`) is some(rest)
     and after_spaces(rest).get(0) is none | some(',' | '\r' | '\n')
 }
@@ -73,14 +91,20 @@ fn after_spaces(text: Str) -> Str {
   unicode.split_prefix_where(text, c => c.is_space() and c is not '\r' | '\n').1
 }
 
+fn line_at(text: Str, at: Size) -> Size { text[..at].count("\n") + 1 }
+
 fn filled_rows(text: Str) -> List<Row> {
   var reader = csv.reader(text, ','), rows = List<Row>()
-  while reader.next() {
+  while next_row(edit reader) {
     row = Row { line: reader.line, cells: reader.row.map(cell => copy unicode.trim(cell)) }
     if row.filled_size() > 0 { rows.push(row) }
   }
 
   rows
+}
+
+fn next_row(edit reader: csv.Reader) -> Bool {
+  reader.next() catch e { fail Problem { line: e.line, message: "{e.kind.message()}" } }
 }
 
 // How many cells there are, up to the last one that isn't blank.
