@@ -1,5 +1,4 @@
 // Reads the old fare table: a grid with the stops along the top and down the side.
-import csv
 import ./sheet { Problem, Row, Sheet }
 import ./village { Journey, Stop, Yen, max_fare }
 
@@ -177,18 +176,13 @@ fn parse_fare(cell: Str) -> Yen? {
   Yen.of(try sheet.whole_number(sheet.narrowed(cell).trim_prefix("¥").trim_suffix("円")))
 }
 
+pub fn FareTable.stop_called(self, name: Str) -> Stop? { @stop_by_key.get(sheet.name_key(name)) }
+
 // Returns the stop that a cell names.
 pub fn FareTable.stop_in(self, row: Row, column: Size) -> Stop {
   name = row.cell(column)
-  @stop_by_key.get(sheet.name_key(name))
+  @stop_called(name)
     else fail row.problem("\"{name}\" isn't one of the stops along the top of the fare table")
-}
-
-// The same, for a cell that may have the ' that zones.csv puts before a name that looks like a
-// formula.
-pub fn FareTable.guarded_stop_in(self, row: Row, column: Size) -> Stop {
-  @stop_by_key.get(sheet.name_key(csv.unescape_formula(row.cell(column))))
-    else @stop_in(row, column)
 }
 
 fn FareTable.cell(self, from: Stop, to: Stop) -> Cell {

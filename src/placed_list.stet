@@ -1,8 +1,7 @@
 // Reads the file that puts stops in named zones and hamlets. It may be an earlier plan's zones.csv,
 // so the ' that guards a name against being run as a formula is taken off again.
-import csv
-import unicode
 import ./fare_table { FareTable }
+import ./guard
 import ./placing { Place, Placing }
 import ./plan { ZoneLimit }
 import ./sheet { Row, Sheet, column, optional_column }
@@ -11,7 +10,8 @@ import ./village { Stop }
 // Each name as it was first spelled, by its key.
 type Spellings = Map<Text, Text>
 
-const ditto_keys: List<Text> = ["\u{3003}", "同上", "ditto", `"`, "\u{201d}"]
+// Words and signs for "the same as above", as `sheet.name_key` gives them.
+const ditto_marks: List<Text> = ["\u{3003}", "同上", "ditto", `"`, "\u{201d}"]
 
 // Fails at the first row that's at fault.
 pub fn read(bytes: [u8], fares: FareTable, limit: ZoneLimit) -> Placing {
@@ -53,7 +53,7 @@ fn read_rows(list: Sheet, fares: FareTable, limit: ZoneLimit) -> Placing {
     }
 
     if row.cell(stop_column).is_empty() and place.is_blank() { continue }
-    stop = fares.guarded_stop_in(row, stop_column)
+    stop = stop_in(row, stop_column, fares)
     if not listed.add(stop) { fail row.problem("\"{fares.stops[stop]}\" has two rows") }
     check_hamlet(place, places, row)
     if place.zone is some(name) and zones.size > limit {
@@ -72,6 +72,11 @@ fn check_not_misspelled(header: Row, missing: Str) {
   fail header.problem("the heading \"{heading}\" may be misspelled. The right one is \"{missing}\"")
 }
 
+// A stop's own name may look guarded, so the cell as typed is tried too.
+fn stop_in(row: Row, at: Size, fares: FareTable) -> Stop {
+  fares.stop_called(guard.take_off(row.cell(at)).name) else fares.stop_in(row, at)
+}
+
 // Returns none for a blank cell, or if there's no such column.
 fn name_in(row: Row, at: Size?, edit spellings: Spellings) -> Text? {
   claim if succeeds and result is some(name) {
@@ -82,31 +87,14 @@ fn name_in(row: Row, at: Size?, edit spellings: Spellings) -> Text? {
 
   claim every key, spelling in old spellings { spellings.get(key) == spelling }
 
-  name = unguarded(row.cell(try at))
-  visible = visible_part(name)
-  if sheet.is_blank_or_dash(visible) { return none }
-  if ditto_keys.has(sheet.name_key(visible)) {
+  cell = guard.take_off(row.cell(try at))
+  if sheet.is_blank_or_dash(cell.visible) { return none }
+  name = cell.safe_name()
+  if ditto_marks.has(sheet.name_key(cell.visible)) {
     fail row.problem("\"{name}\" is a ditto mark, so write the name out")
   }
 
   spellings.get_or_insert(sheet.name_key(name), name)
-}
-
-// A name keeps its guard before a comma. Otherwise zones.csv would have a quote and then a comma,
-// and be refused for a lone quote.
-fn unguarded(cell: Str) -> Text {
-  name = copy unicode.trim(csv.unescape_formula(cell))
-  if name.starts_with(",") { "'{name}" } else { name }
-}
-
-// What a spreadsheet would show of a name whose guard is off. It hides a leading ' that guards no
-// formula too, as in 'ー. But a name such as '- was typed with two, and its own is shown.
-fn visible_part(name: Str) -> Str {
-  shown = if csv.unescape_formula(name) == name { name.trim_prefix("'") } else { name }
-  unicode.trim_where(
-    shown,
-    c => c.is_space() or unicode.is_default_ignorable(c) or unicode.category(c) is :control,
-  )
 }
 
 fn check_hamlet(place: Place, earlier: [Place], row: Row) {

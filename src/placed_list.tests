@@ -1,3 +1,4 @@
+import unicode
 import ./samples { characters_where }
 import ./sheet { problem_in }
 import ./typed_files { csv_line, dashes }
