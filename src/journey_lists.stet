@@ -15,9 +15,8 @@ pub fn read_ridership(bytes: [u8], fares: FareTable, edit journeys: [Journey]) {
 
   // A journey's trips are the total of the rows that name it.
   claim if succeeds {
-    sheet.contents(bytes) is some(list) and every journey in journeys {
-      journey.trips == list.rows.sum(row => trips_for(row, list.header, fares, journey.ends()))
-    }
+    sheet.contents(bytes) is some(list)
+      and every journey in journeys { journey.trips == total_for(list, fares, journey.ends()) }
   }
 
   trips_by_ends = sheet.read(bytes, list => total_trips(list, fares))
@@ -27,6 +26,10 @@ pub fn read_ridership(bytes: [u8], fares: FareTable, edit journeys: [Journey]) {
 }
 
 fn total_trips(list: Sheet, fares: FareTable) -> Map<Ends, Trips> {
+  claim if succeeds {
+    every ends: Ends { (result.get(ends) else 0) == total_for(list, fares, ends) }
+  }
+
   (from, to) = (column(list.header, "from"), column(list.header, "to"))
   trips_column = column(list.header, "trips")
 
@@ -77,6 +80,12 @@ pub fn read_protected(bytes: [u8], fares: FareTable, edit journeys: [Journey]) {
 }
 
 fn listed_ends(list: Sheet, fares: FareTable) -> Set<Ends> {
+  claim if succeeds {
+    every ends: Ends {
+      result.has(ends) == any row in list.rows { names(row, list.header, fares, ends) }
+    }
+  }
+
   (from, to) = (column(list.header, "from"), column(list.header, "to"))
 
   var protected = Set<Ends>()
@@ -111,6 +120,11 @@ spec fn trips_for(row: Row, header: Row, fares: FareTable, ends: Ends) -> Int {
   } else {
     0
   }
+}
+
+spec fn total_for(list: Sheet, fares: FareTable, ends: Ends) -> Int {
+  opaque
+  list.rows.sum(row => trips_for(row, list.header, fares, ends))
 }
 
 // Only a journey from a stop to itself can lack a fare.
