@@ -3,7 +3,7 @@
 // loss.
 import ./layout { Layout, Links }
 import ./loss { Grid, Loss, no_loss }
-import ./plan { Zone }
+import ./zoning { Zone }
 
 // If `is_complete`, no layout that keeps the protected fares loses less than `best`.
 pub data Outcome { best: Layout, is_complete: Bool }

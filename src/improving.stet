@@ -5,8 +5,8 @@
 import random
 import ./layout { Layout }
 import ./loss { Grid, no_loss }
-import ./plan { Zone }
 import ./village { Stop }
+import ./zoning { Zone }
 
 // Both were chosen by trial, on made-up villages of 25 to 300 stops.
 const rounds_per_stop = 400

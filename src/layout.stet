@@ -1,7 +1,7 @@
 // Zones that are being filled one stop at a time, with what they've lost so far.
 import ./loss { Bundle, Grid, Loss, no_journeys }
-import ./plan { Zone }
 import ./village { Stop }
+import ./zoning { Zone, is_zoning }
 
 // A stop that isn't placed yet has no zone, and its journeys aren't counted.
 pub type Layout { pub readonly zone_of: List<Zone?>, pub readonly loss: Loss, zones: Grid }
@@ -92,7 +92,7 @@ pub fn Layout.place(edit self, links: Links, zone: Zone) {
 
 pub fn Layout.finished_zones(self) -> List<Zone> {
   proved require @is_finished()
-  claim plan.is_zoning(result, @zone_of.size, @zone_count())
+  claim is_zoning(result, @zone_of.size, @zone_count())
 
   @zone_of.map(zone => zone else panic("every stop is placed"))
 }

@@ -7,11 +7,12 @@ import system
 import ./fare_table { FareTable }
 import ./journey_lists
 import ./placed_list
-import ./plan { Change, Plan, ZoneLimit }
+import ./plan { Change, Plan }
 import ./report
 import ./search
 import ./sheet
 import ./village { PriceStep, Village }
+import ./zoning { ZoneLimit }
 
 // Turns a stop-to-stop fare table into fare zones, so that no passenger pays more than before.
 data Options {

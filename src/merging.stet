@@ -1,6 +1,6 @@
 // Makes the first choice of zones: groups the stops whose fares match, and then merges groups.
-import ./loss { Grid, Loss, no_journeys, no_loss }
-import ./plan { Zone, ZoneLimit, is_zoning, keeps_pins }
+import ./loss { Grid, Loss, no_loss }
+import ./zoning { Zone, ZoneLimit, is_zoning, keeps_pins, numbered_in_order }
 
 // Returns each stop's group. Stops match if they can share a zone without changing any fare.
 // Each pinned stop starts a group, even if it matches another.
@@ -133,61 +133,4 @@ fn absorb(edit grid: Grid, edit merges: [Merge], kept: Size, gone: Size, live: [
       merge.loss_outside.plus(loss_toward(grid, merge.a, merge.b, kept))
     }
   }
-}
-
-// Renumbers the zones in the order of their first stops, leaving no gaps.
-pub fn numbered_in_order(zone_of: [Zone]) -> List<Zone> {
-  // It needs no more numbers than there were, whether those were below a limit or in a list.
-  claim result.size == zone_of.size
-  claim every limit: Size {
-    if is_zoning(zone_of, zone_of.size, limit) { is_zoning(result, zone_of.size, limit) }
-  }
-
-  claim every used: List<Zone> {
-    if every zone in zone_of { used.has(zone) } { is_zoning(result, zone_of.size, used.size) }
-  }
-
-  // The same stops share a zone as before, and the pinned ones keep their numbers.
-  claim every a in 0..zone_of.size {
-    every b in 0..zone_of.size { (result[a] == result[b]) == (zone_of[a] == zone_of[b]) }
-  }
-
-  claim every pinned: Size {
-    if keeps_pins(zone_of, pinned) { keeps_pins(result, pinned) }
-  }
-
-  var numbers = Map<Zone, Zone>(), renumbered = List<Zone>()
-  for at, zone in zone_of {
-    invariant every seen, number in numbers { zone_of.has(seen) and number < numbers.size }
-    invariant every done in 0..at { numbers.get(zone_of[done]) == renumbered[done] }
-    invariant every a, first in numbers {
-      every b, second in numbers { a == b or first != second }
-    }
-
-    invariant every pinned: Size {
-      if keeps_pins(zone_of, pinned) {
-        keeps_pins(renumbered, min(at, pinned))
-          and if at <= pinned {
-            numbers.size == at and every seen, _ in numbers { seen < at }
-          }
-      }
-    }
-
-    next = numbers.size
-    renumbered.push(numbers.get_or_insert(zone, next))
-  }
-
-  prove every limit: Size {
-    if is_zoning(zone_of, zone_of.size, limit) { numbers.size <= limit }
-  } by {
-    pigeonhole_in_range(numbers.keys(), zone => zone, 0, limit)
-  }
-
-  prove every used: List<Zone> {
-    if every zone in zone_of { used.has(zone) } { numbers.size <= used.size }
-  } by {
-    pigeonhole(numbers.keys(), zone => zone, used)
-  }
-
-  renumbered
 }

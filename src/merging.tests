@@ -3,8 +3,6 @@ import ./village { Village }
 
 type SomeStops = Int where 2 <= it <= 9
 
-expect numbered_in_order([7, 2, 7, 5]) == [0, 1, 0, 2]
-
 test "a table that was made from zones gives those zones back" {
   zone_of: List<Size> = [0, 1, 0, 2, 1, 0]
   prices = [[100, 300, 500], [300, 200, 400], [500, 400, 0]]

@@ -3,9 +3,9 @@
 import ./fare_table { FareTable }
 import ./guard
 import ./placing { Place, Placing }
-import ./plan { ZoneLimit }
 import ./sheet { Row, Sheet, column, optional_column }
 import ./village { Stop }
+import ./zoning { ZoneLimit }
 
 // Each name as it was first spelled, by its key.
 type Spellings = Map<Text, Text>

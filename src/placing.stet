@@ -1,6 +1,6 @@
 // What the office asks of the zones: which stops are in a named zone, and which make up a hamlet.
-import ./plan { Zone, is_zoning }
 import ./village { Stop }
+import ./zoning { Zone, is_zoning }
 
 // What one stop's own row asks for. A name is always spelled as it first was, so `==` compares it.
 pub data Place { zone: Text? = none, hamlet: Text? = none }

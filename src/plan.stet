@@ -1,10 +1,7 @@
 // Turns a choice of zones into prices. The promises to passengers are proved here for any choice,
 // so the search that makes the choice can't break them.
 import ./village { Journey, PriceStep, Stop, Village, Yen }
-
-// Zones count from 0 here, and from 1 in what people read.
-pub type Zone = Size
-pub type ZoneLimit = Int where it >= 1, "must be at least 1"
+import ./zoning { Zone, ZoneLimit, count_zones, is_zoning }
 
 // A price is the same both ways, so it's kept under the lower zone and then the higher.
 type ZonePair = (Zone, Zone)
@@ -33,13 +30,6 @@ pub fn Plan.price(self, from: Zone, to: Zone) -> Yen? { @prices.get(zone_pair(fr
 // What the app charges: the price from the first stop's zone to the second's.
 pub spec fn Plan.charge(self, journey: Journey) -> Yen? {
   @price(try @zone_of.get(journey.from), try @zone_of.get(journey.to))
-}
-
-// How many zones there are, if they're numbered without gaps.
-pub fn count_zones(zone_of: [Zone]) -> Size {
-  claim is_zoning(zone_of, zone_of.size, result)
-
-  if zone_of.max() is some(highest) { highest + 1 } else { 0 }
 }
 
 pub fn Plan.zone_count(self) -> Size {
@@ -141,16 +131,6 @@ pub fn Change.yearly_cost(self) -> Int {
   claim result == @journey.trips * @journey.fare - @journey.trips * @new_fare
 
   @journey.trips * (@journey.fare - @new_fare)
-}
-
-// Whether each of the stops has one zone, out of at most `limit`.
-pub spec fn is_zoning(zone_of: [Zone], stop_count: Int, limit: Int) -> Bool {
-  zone_of.size == stop_count and every zone in zone_of { zone < limit }
-}
-
-// Whether each of the first `pinned` places is in the zone with its own number.
-pub spec fn keeps_pins(zone_of: [Zone], pinned: Int) -> Bool {
-  pinned <= zone_of.size and every place in 0..pinned { zone_of[place] == place }
 }
 
 pub spec fn Plan.keeps_promises(self, village: Village, limit: ZoneLimit) -> Bool {

@@ -5,8 +5,7 @@
 import ./exhausting
 import ./layout { Layout }
 import ./loss { Grid, Loss }
-import ./merging
-import ./plan { Zone, count_zones, is_zoning, keeps_pins }
+import ./zoning { Zone, count_zones, is_zoning, keeps_pins, numbered_in_order }
 
 // Two places that have a matching stop each.
 pub type Pair = (Size, Size)
@@ -73,11 +72,7 @@ fn joined(set_of: [Size], pair: Pair) -> List<Size> {
     if keeps_pins(set_of, pinned) and set_of[pair.0] >= pinned { keeps_pins(result, pinned) }
   }
 
-  merging.numbered_in_order(set_of.map(set => if set == set_of[pair.0] {
-    set_of[pair.1]
-  } else {
-    set
-  }))
+  numbered_in_order(set_of.map(set => if set == set_of[pair.0] { set_of[pair.1] } else { set }))
 }
 
 // The best zones that it finds with each set whole, starting from `zone_of`, and what they lose.

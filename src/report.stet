@@ -1,10 +1,11 @@
 // Words the results: the three files, the summary, and the messages when there's no plan.
 import csv
 import printf
-import ./plan { Change, Plan, ZoneLimit }
+import ./plan { Change, Plan }
 import ./search { Found, Refusal }
 import ./sheet
 import ./village { Journey, Village }
+import ./zoning { ZoneLimit }
 
 // Without this mark, Excel in Japan reads the file as Shift JIS and garbles the stops' names.
 const byte_order_mark = "\u{feff}"

@@ -5,9 +5,10 @@ import ./layout { Layout }
 import ./loss { Grid }
 import ./merging
 import ./placing { Blocks }
-import ./plan { Change, Plan, Zone, ZoneLimit, are_in_the_way, count_zones, is_zoning, keeps_pins }
+import ./plan { Change, Plan, are_in_the_way }
 import ./rejoining
 import ./village { Village }
+import ./zoning { Zone, ZoneLimit, count_zones, is_zoning, keeps_pins, numbered_in_order }
 
 // How much work a search may do. This takes a few seconds.
 const usual_steps = 1_000_000_000
@@ -127,7 +128,7 @@ pub fn find_plan(village: Village, limit: ZoneLimit, max_steps: Int = usual_step
     (outcome.best.finished_zones(), outcome.is_complete)
   }
 
-  plan = Plan.fit(village, merging.numbered_in_order(zone_of), limit) catch unfit {
+  plan = Plan.fit(village, numbered_in_order(zone_of), limit) catch unfit {
     obstacle: Obstacle = if is_best { :too_few_zones } else { :none_found }
     fail Refusal { obstacle, changes: unfit.changes }
   }
