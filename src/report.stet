@@ -118,35 +118,32 @@ pub fn summary(village: Village, found: Found, changes: [Change]) -> Text {
   zones = found.plan.zone_count().with_noun("zone", "zones")
   (income, cost) = (village.yearly_income(), changes.sum(change => change.yearly_cost()))
   protected_count = village.journeys.count(journey => journey.is_protected)
-  (placed_line, kept) = if village.placing is some(asked) {
-    placed_count = asked.places.count(place => not place.is_blank())
-    ("\nPlaced stops:       {placed_count.with_commas()} kept", "placed stops and protected fares")
+  kept = if village.placing is none {
+    "protected fares"
   } else {
-    (Text(""), "protected fares")
-  }
-
-  step_line = if village.asked_step is some(step) {
-    "\nPrice step:         {yen(step)}"
-  } else {
-    ""
-  }
-
-  verdict = if found.is_best {
-    "No other choice of zones keeps the {kept} and loses less."
-  } else {
-    "This is the best that the search found. Another choice of zones might lose less."
+    "placed stops and protected fares"
   }
 
   var text = """
     {stops} in {groups} with matching fares became {zones}.
     Cheaper journeys:   {changes.size.with_commas()} of {village.journeys.size.with_commas()}
-    Protected journeys: {protected_count.with_commas()} kept{placed_line}{step_line}
-    {cost_line(cost, income, income - cost)}
-    {verdict}
+    Protected journeys: {protected_count.with_commas()} kept
 
     """
+  if village.placing is some(asked) {
+    placed_count = asked.places.count(place => not place.is_blank())
+    text.add("Placed stops:       {placed_count.with_commas()} kept\n")
+  }
 
-  // This is often a slip in the table, such as an unused half that's filled with zeros.
+  if village.asked_step is some(step) { text.add("Price step:         {yen(step)}\n") }
+  text.add("{cost_line(cost, income, income - cost)}\n")
+  if found.is_best {
+    text.add("No other choice of zones keeps the {kept} and loses less.\n")
+  } else {
+    text.add("This is the best that the search found. Another choice of zones might lose less.\n")
+  }
+
+  // These are cut however many zones there are, and may be slips in typing the table.
   if found.uneven_count > 0 {
     journeys = found.uneven_count.with_noun("journey costs", "journeys cost")
     text.add("Note: {journeys} more than the way back, and the app has one price for both ways.\n")
