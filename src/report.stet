@@ -2,7 +2,8 @@
 import csv
 import printf
 import ./plan { Change, Plan }
-import ./search { Found, Refusal }
+import ./refusals { Refusal }
+import ./search { Found }
 import ./sheet
 import ./village { Journey, Village }
 import ./zoning { ZoneLimit }

@@ -1,11 +1,12 @@
-// Finds a plan for a village, or says which protected journeys are in the way.
+// Finds a plan for a village, by running the stages of the search in turn.
 import ./exhausting { Outcome }
 import ./improving
 import ./layout { Layout }
 import ./loss { Grid }
 import ./merging
 import ./placing { Blocks }
-import ./plan { Change, Plan, are_in_the_way }
+import ./plan { Plan }
+import ./refusals { Obstacle, Refusal }
 import ./rejoining
 import ./village { Village }
 import ./zoning { Zone, ZoneLimit, count_zones, is_zoning, keeps_pins, numbered_in_order }
@@ -18,79 +19,6 @@ pub data Found {
   group_count: Size,   // how many groups of stops have matching fares
   uneven_count: Size,  // how many journeys cost more than the way back
   is_best: Bool,       // whether it's certain that no other plan loses less
-}
-
-pub type Obstacle =
-  | cheaper_way_back  // No number of zones would help.
-  | price_step        // No number of zones would help, while prices go in these steps.
-  | placed_stops      // No number of zones would help, while the placed stops are kept.
-  | too_few_zones     // Every choice of this many zones was ruled out.
-  | none_found        // There may be a plan, but the search didn't come across one.
-
-// `changes` are the protected journeys that the nearest plan would make cheaper.
-pub data Refusal { obstacle: Obstacle, changes: List<Change> }
-
-// Whether `changes` has just the protected journeys that cost more than the way back, each with the
-// fare of the way back.
-spec fn blames_ways_back(changes: [Change], village: Village) -> Bool {
-  (every change in changes {
-    village.journeys.has(change.journey)
-      and change.journey.is_protected
-      and change.new_fare < change.journey.fare
-      and any back in village.journeys {
-        back.is_way_back_of(change.journey) and back.fare == change.new_fare
-      }
-  })
-    and every journey in village.journeys {
-      if journey.is_protected and village.is_uneven(journey) {
-        any change in changes { change.journey == journey }
-      }
-    }
-}
-
-spec fn protects_nothing_uneven(village: Village) -> Bool {
-  every journey in village.journeys { not (journey.is_protected and village.is_uneven(journey)) }
-}
-
-// Whether `changes` has just the protected journeys whose fares aren't multiples of the step, each
-// with its fare rounded down.
-spec fn blames_step(changes: [Change], village: Village) -> Bool {
-  (every change in changes {
-    village.journeys.has(change.journey)
-      and change.journey.is_protected
-      and village.is_off_step(change.journey)
-      and change.new_fare == change.journey.rounded_fare(village.price_step())
-  })
-    and every journey in village.journeys {
-      if journey.is_protected and village.is_off_step(journey) {
-        any change in changes { change.journey == journey }
-      }
-    }
-}
-
-// Whether every protected fare would be kept if each stop had a zone to itself.
-spec fn fits_with_each_stop_alone(village: Village) -> Bool {
-  protects_nothing_uneven(village) and every journey in village.journeys {
-    not (journey.is_protected and village.is_off_step(journey))
-  }
-}
-
-// All that a refusal says, apart from whether every other choice of zones was ruled out.
-pub spec fn Refusal.is_true_of(self, village: Village, limit: ZoneLimit) -> Bool {
-  @changes.size > 0 and match @obstacle {
-    :cheaper_way_back => blames_ways_back(@changes, village)
-    :price_step => protects_nothing_uneven(village) and blames_step(@changes, village)
-    :placed_stops => fits_with_each_stop_alone(village)
-      and village.placing is some(asked)
-      and any finest: List<Zone> {
-        asked.forces(finest) and are_in_the_way(@changes, village, finest)
-      }
-    :too_few_zones | :none_found => fits_with_each_stop_alone(village) and any nearest: List<Zone> {
-      is_zoning(nearest, village.stops.size, limit)
-        and village.allows(nearest)
-        and are_in_the_way(@changes, village, nearest)
-    }
-  }
 }
 
 // It can't reach a clock or real randomness, so the same village always gets the same plan.
@@ -114,14 +42,17 @@ pub fn find_plan(village: Village, limit: ZoneLimit, max_steps: Int = usual_step
 
   claim if fails refusal { refusal.is_true_of(village, limit) }
 
-  uneven_count = count_uneven(village)
-  check_protected_on_step(village)
+  // A refusal blames the first of these that fails, then the placed stops, and only then the zones.
+  uneven = refusals.uneven_fares(village)
+  refusals.check_ways_back(village, uneven)
+  refusals.check_price_step(village)
+
   stops = Grid.of_stops(village)
   group_of = merging.matching_groups(stops)
   group_count = count_zones(group_of)
   (zone_of, is_best) = if village.placing is some(asked) {
     blocks = asked.blocks()
-    check_blocks(village, blocks)
+    refusals.check_placed_stops(village, blocks)
     choose_for_blocks(stops, group_of, blocks, limit, max_steps)
   } else {
     outcome = choose_zones(stops, group_of, min(limit, group_count), max_steps)
@@ -133,70 +64,7 @@ pub fn find_plan(village: Village, limit: ZoneLimit, max_steps: Int = usual_step
     fail Refusal { obstacle, changes: unfit.changes }
   }
 
-  Found { plan, group_count, uneven_count, is_best }
-}
-
-// Counts the journeys that cost more than the way back, and fails if one of those is protected.
-fn count_uneven(village: Village) -> Size {
-  proved require village.is_well_formed()
-  claim if succeeds {
-    result == village.journeys.count(journey => village.is_uneven(journey))
-  }
-
-  claim fails
-    == any journey in village.journeys { journey.is_protected and village.is_uneven(journey) }
-  claim if fails refusal {
-    refusal.obstacle is :cheaper_way_back
-      and refusal.changes.size > 0
-      and blames_ways_back(refusal.changes, village)
-  }
-
-  // With a zone for each stop and no rounding, only a cheaper way back can cut a fare.
-  alone = List.filled_by(village.stops.size, stop => Zone(stop))
-  plan = Plan.priced(village.journeys, alone, step: 1)
-  prove every journey in village.journeys {
-    plan.charge(journey) == journey.fare or village.is_uneven(journey)
-  }
-
-  prove every journey in village.journeys {
-    (plan.charge(journey) != journey.fare) == village.is_uneven(journey)
-  }
-
-  uneven = plan.changes(village.journeys)
-  changes = uneven.filter(change => change.journey.is_protected)
-  if not changes.is_empty() { fail Refusal { obstacle: :cheaper_way_back, changes } }
-  uneven.size
-}
-
-// Fails if a protected fare isn't a multiple of the step, since no price could then keep it.
-fn check_protected_on_step(village: Village) {
-  claim fails
-    == any journey in village.journeys { journey.is_protected and village.is_off_step(journey) }
-  claim if fails refusal {
-    refusal.obstacle is :price_step
-      and refusal.changes.size > 0
-      and blames_step(refusal.changes, village)
-  }
-
-  step = village.price_step()
-  changes = village.journeys
-    .filter(journey => journey.is_protected and journey.rounded_fare(step) != journey.fare)
-    .map(journey => Change { journey, new_fare: journey.rounded_fare(step) })
-  if not changes.is_empty() { fail Refusal { obstacle: :price_step, changes } }
-}
-
-// Fails if a protected fare would be cut even with a zone for each block.
-fn check_blocks(village: Village, blocks: Blocks) {
-  proved require village.is_well_formed(), blocks.is_for(village.stops.size)
-  claim if fails refusal {
-    refusal.obstacle is :placed_stops
-      and refusal.changes.size > 0
-      and are_in_the_way(refusal.changes, village, blocks.of_stop)
-  }
-
-  _ = Plan.fit(village, blocks.of_stop, blocks.count) catch unfit {
-    fail Refusal { obstacle: :placed_stops, changes: unfit.changes }
-  }
+  Found { plan, group_count, uneven_count: uneven.size, is_best }
 }
 
 // Searches as if each block were one stop. Returns each stop's zone, and whether that's the best.

@@ -1,8 +1,9 @@
+import ./placing { Place, Placing }
+import ./plan { Change }
 import ./samples {
   FewStops, FewZones, each_stop_alone, model_fare, model_least_loss, model_loss, random_village,
   village_of, village_of_hamlets, with_placed_stops,
 }
-import ./placing { Place, Placing }
 import ./village { Journey, max_fare, max_yearly_trips }
 
 // Four stops along a road, with 100 yen for each step.
