@@ -1,12 +1,22 @@
 // Tries every choice of zones that could beat the best so far, by branch and bound. It's sound to
 // give up on a partial layout that already loses as much, because a further stop never lowers a
 // loss.
-import ./layout { Layout, Links }
+import ./layout { Layout, Links, steps_per_stop }
 import ./loss { Grid, Loss, no_loss }
-import ./zoning { Zone }
+import ./zoning { Zone, is_zoning, keeps_pins }
 
-// If `is_complete`, no layout that keeps the protected fares loses less than `best`.
-pub data Outcome { best: Layout, is_complete: Bool }
+// The zones that a search ended with, and what they lose beyond what every plan does. If `is_best`,
+// no zones that keep the protected fares lose less.
+pub data Outcome { zone_of: List<Zone>, loss: Loss, is_best: Bool }
+
+pub spec fn Outcome.is_for(self, stops: Grid, zone_count: Int) -> Bool {
+  is_zoning(@zone_of, stops.size, zone_count) and keeps_pins(@zone_of, stops.pinned)
+}
+
+// Turns the outcome for some sets into the one for their members. `set_of` has each member's set.
+pub fn Outcome.for_members(self, set_of: [Size]) -> Outcome {
+  Outcome { zone_of: set_of.map(set => @zone_of[set]), loss: @loss, is_best: @is_best }
+}
 
 type Search { best: Layout, steps_left: Int, stop_order: List<Size> }
 
@@ -15,12 +25,12 @@ type Choice { links: Links, zones: List<Zone> }
 
 pub fn search(stops: Grid, take best: Layout, max_steps: Int) -> Outcome {
   proved require best.is_for(stops, best.zone_count()), best.is_finished()
-  claim result.best.is_for(stops, old best.zone_count()), result.best.is_finished()
+  claim result.is_for(stops, old best.zone_count())
 
   start = Layout.of_pins(stops, best.zone_count())
   var state = Search { best, steps_left: max_steps, stop_order: heaviest_first(stops) }
   is_complete = state.explore(stops, start, stops.pinned)
-  Outcome { best: state.best, is_complete }
+  Outcome { zone_of: state.best.finished_zones(), loss: state.best.loss, is_best: is_complete }
 }
 
 // Stops with protected or busy journeys rule out the most layouts, so they're placed early.
@@ -84,7 +94,7 @@ fn Search.tightest_choice(edit self, stops: Grid, layout: Layout, used: Size) ->
   var tightest: Choice? = none
   for stop in @stop_order {
     if layout.zone_of[stop] is not none { continue }
-    @steps_left -= layout.steps_per_stop()
+    @steps_left -= steps_per_stop(stops.size, layout.zone_count())
     links = layout.links(stops, stop)
     var zones = candidates.filter(zone => layout.loss_with(links, zone) < bound)
     if tightest is some(choice) and choice.zones.size <= zones.size { continue }

@@ -18,12 +18,12 @@ fn search_from_the_worst(size: FewStops, limit: FewZones, seed: Int, max_steps: 
   stops = Grid.of_stops(village)
   worst = Layout.new(stops, List.filled_by(size, _ => some(Zone(0))), limit)
   outcome = search(stops, worst, max_steps)
-  loss = model_loss(village, outcome.best.finished_zones())
-  if outcome.is_complete {
+  loss = model_loss(village, outcome.zone_of)
+  if outcome.is_best {
     expect model_least_loss(village, limit) == if loss.0 == 0 { some(loss) } else { none }
   }
 
-  outcome.is_complete
+  outcome.is_best
 }
 
 test "it finds the best layout from the worst" (size: FewStops, limit: FewZones, seed: Int) {
@@ -57,8 +57,8 @@ test "it finds the best layout that keeps the pinned stops apart" (
   stops = Grid.of_stops(village).between_sets(each_alone, size, pinned)
   start = Layout.new(stops, List.filled_by(size, stop => some(Zone(stop % pinned))), limit)
   outcome = search(stops, start, 1_000_000)
-  zone_of = outcome.best.finished_zones()
+  zone_of = outcome.zone_of
   allowed = samples.all_zonings(size, limit).filter(other => are_apart(other, pinned))
-  expect outcome.is_complete and are_apart(zone_of, pinned)
+  expect outcome.is_best and are_apart(zone_of, pinned)
   expect allowed.map(other => model_loss(village, other)).min() == model_loss(village, zone_of)
 }

@@ -3,7 +3,7 @@
 // Moving one stop at a time gets stuck: a price only rises once every cheap journey has left its
 // pair of zones, and that usually takes several moves.
 import random
-import ./layout { Layout }
+import ./layout { Layout, steps_per_stop }
 import ./loss { Grid, no_loss }
 import ./village { Stop }
 import ./zoning { Zone }
@@ -18,7 +18,8 @@ pub fn improve(stops: Grid, start: Layout, max_steps: Int) -> Layout {
   claim result.is_for(stops, start.zone_count()), result.is_finished()
 
   var rng = random.new(0), best = copy start, current = copy start, stale = 0
-  rounds = min(rounds_per_stop * stops.size, max_steps / (stops.size * start.steps_per_stop()))
+  steps_per_round = stops.size * steps_per_stop(stops.size, start.zone_count())
+  rounds = min(rounds_per_stop * stops.size, max_steps / steps_per_round)
   for _ in 0..rounds {
     invariant current.is_for(stops, start.zone_count()), current.is_finished()
 

@@ -99,4 +99,6 @@ pub fn Layout.finished_zones(self) -> List<Zone> {
 
 // Roughly how many bundles it takes to weigh one stop against every zone. The searches count their
 // work in these steps and not in time, so that the same files always give the same plan.
-pub fn Layout.steps_per_stop(self) -> Int { @zone_of.size + @zones.size * @zones.size }
+pub fn steps_per_stop(stop_count: Size, zone_count: Size) -> Int {
+  stop_count + zone_count * zone_count
+}

@@ -2,9 +2,9 @@
 //
 // The other searches keep matching places together. But a hamlet or a named zone seldom matches
 // anything, even if each of its stops does, so they can part those stops for no gain.
-import ./exhausting
-import ./layout { Layout }
-import ./loss { Grid, Loss }
+import ./exhausting { Outcome }
+import ./layout { Layout, steps_per_stop }
+import ./loss { Grid }
 import ./zoning { Zone, count_zones, is_zoning, keeps_pins, numbered_in_order }
 
 // Two places that have a matching stop each.
@@ -13,13 +13,19 @@ pub type Pair = (Size, Size)
 // For each pair that's parted, looks for zones that lose no more, join that pair, and keep together
 // those that were joined before. `pairs` lists each both ways round, and its first is the one to
 // move.
-pub fn rejoin(places: Grid, start: Layout, pairs: [Pair], max_steps: Int) -> List<Zone> {
-  proved require start.is_for(places, start.zone_count()), start.is_finished(), places.size > 0
+pub fn rejoin(
+  places: Grid,
+  start: Outcome,
+  zone_count: Size,
+  pairs: [Pair],
+  max_steps: Int,
+) -> Outcome {
+  proved require start.is_for(places, zone_count), places.size > 0
   proved require every pair in pairs { pair.0 < places.size and pair.1 < places.size }
-  claim is_zoning(result, places.size, start.zone_count()), keeps_pins(result, places.pinned)
+  claim result.is_for(places, zone_count)
 
   // The places in a set stay in one zone from now on.
-  var zone_of = start.finished_zones(), set_of = List.filled_by(places.size, place => Size(place))
+  var zone_of = copy start.zone_of, set_of = List.filled_by(places.size, place => Size(place))
   for pair in pairs {
     if zone_of[pair.0] == zone_of[pair.1] and can_join(places, set_of, pair) {
       set_of = joined(set_of, pair)
@@ -38,8 +44,7 @@ pub fn rejoin(places: Grid, start: Layout, pairs: [Pair], max_steps: Int) -> Lis
   var least = start.loss
   for pair in parted {
     invariant set_of.size == places.size, keeps_pins(set_of, places.pinned)
-    invariant is_zoning(zone_of, places.size, start.zone_count()),
-      keeps_pins(zone_of, places.pinned)
+    invariant is_zoning(zone_of, places.size, zone_count), keeps_pins(zone_of, places.pinned)
 
     if not can_join(places, set_of, pair) { continue }
     sets = joined(set_of, pair)
@@ -49,16 +54,16 @@ pub fn rejoin(places: Grid, start: Layout, pairs: [Pair], max_steps: Int) -> Lis
     )
 
     // A search can run over by as much as it takes to weigh each place once.
-    steps = max_steps / parted.size - places.size * start.steps_per_stop()
-    (found, loss) = search_sets(places, sets, moved, start.zone_count(), steps)
-    if loss <= least {
-      zone_of = found
+    steps = max_steps / parted.size - places.size * steps_per_stop(places.size, zone_count)
+    found = search_sets(places, sets, moved, zone_count, steps)
+    if found.loss <= least {
+      zone_of = found.zone_of
       set_of = sets
-      least = loss
+      least = found.loss
     }
   }
 
-  zone_of
+  Outcome { zone_of, loss: least, is_best: start.is_best }
 }
 
 fn can_join(places: Grid, set_of: [Size], pair: Pair) -> Bool {
@@ -75,22 +80,20 @@ fn joined(set_of: [Size], pair: Pair) -> List<Size> {
   numbered_in_order(set_of.map(set => if set == set_of[pair.0] { set_of[pair.1] } else { set }))
 }
 
-// The best zones that it finds with each set whole, starting from `zone_of`, and what they lose.
+// The best zones that it finds with each set whole, starting from `zone_of`.
 fn search_sets(
   places: Grid,
   set_of: [Size],
   zone_of: [Zone],
   zone_count: Size,
   max_steps: Int,
-) -> (List<Zone>, Loss) {
+) -> Outcome {
   proved require set_of.size == places.size, keeps_pins(set_of, places.pinned)
   proved require is_zoning(zone_of, places.size, zone_count), keeps_pins(zone_of, places.pinned)
-  claim is_zoning(result.0, places.size, zone_count), keeps_pins(result.0, places.pinned)
+  claim result.is_for(places, zone_count)
 
   sets = places.between_sets(set_of.map(set => some(set)), count_zones(set_of), places.pinned)
   firsts = List.filled_by(sets.size, set => set_of.find(set) else panic("no set is empty"))
   start = Layout.new(sets, firsts.map(place => some(zone_of[place])), zone_count)
-  best = exhausting.search(sets, start, max_steps).best
-  zone_of_set = best.finished_zones()
-  (set_of.map(set => zone_of_set[set]), best.loss)
+  exhausting.search(sets, start, max_steps).for_members(set_of)
 }

@@ -50,13 +50,12 @@ pub fn find_plan(village: Village, limit: ZoneLimit, max_steps: Int = usual_step
   stops = Grid.of_stops(village)
   group_of = merging.matching_groups(stops)
   group_count = count_zones(group_of)
-  (zone_of, is_best) = if village.placing is some(asked) {
+  Outcome { zone_of, is_best, .. } = if village.placing is some(asked) {
     blocks = asked.blocks()
     refusals.check_placed_stops(village, blocks)
     choose_for_blocks(stops, group_of, blocks, limit, max_steps)
   } else {
-    outcome = choose_zones(stops, group_of, min(limit, group_count), max_steps)
-    (outcome.best.finished_zones(), outcome.is_complete)
+    choose_zones(stops, group_of, min(limit, group_count), max_steps)
   }
 
   plan = Plan.fit(village, numbered_in_order(zone_of), limit) catch unfit {
@@ -67,17 +66,17 @@ pub fn find_plan(village: Village, limit: ZoneLimit, max_steps: Int = usual_step
   Found { plan, group_count, uneven_count: uneven.size, is_best }
 }
 
-// Searches as if each block were one stop. Returns each stop's zone, and whether that's the best.
+// Searches as if each block were one stop. The outcome has a zone for each stop.
 fn choose_for_blocks(
   stops: Grid,
   group_of: [Zone],
   blocks: Blocks,
   limit: ZoneLimit,
   max_steps: Int,
-) -> (List<Zone>, Bool) {
+) -> Outcome {
   proved require stops.size > 0, group_of.size == stops.size
   proved require blocks.is_for(stops.size), blocks.pinned <= limit
-  claim is_zoning(result.0, stops.size, limit), blocks.are_kept_by(result.0)
+  claim is_zoning(result.zone_of, stops.size, limit), blocks.are_kept_by(result.zone_of)
 
   var places =
     stops.between_sets(blocks.of_stop.map(block => some(block)), blocks.count, blocks.pinned)
@@ -85,16 +84,21 @@ fn choose_for_blocks(
   // The searches can then stop as soon as they lose no more than the blocks themselves do.
   places.write_off_loss()
   matching = merging.matching_groups(places)
-  outcome = choose_zones(places, matching, min(limit, count_zones(matching)), max_steps)
+  count = min(limit, count_zones(matching))
+  var outcome = choose_zones(places, matching, count, max_steps)
+
+  // If each block is one stop and none is pinned, that was the very search that's made with no
+  // placed stops. It parts matching stops only for a gain, and rejoining could change its plan,
+  // which a file that rules out nothing shouldn't do.
   rules_out_nothing = blocks.count == stops.size and blocks.pinned == 0
-  zone_of_block = if rules_out_nothing {
-    outcome.best.finished_zones()
-  } else {
-    rejoining.rejoin(places, outcome.best, matching_pairs(group_of, blocks), max_steps / 2)
+  if not rules_out_nothing {
+    outcome =
+      rejoining.rejoin(places, outcome, count, matching_pairs(group_of, blocks), max_steps / 2)
   }
 
   // One zone leaves no choice, though in a large village the steps run out before that's shown.
-  (blocks.of_stop.map(block => zone_of_block[block]), outcome.is_complete or limit == 1)
+  if limit == 1 { outcome.is_best = true }
+  outcome.for_members(blocks.of_stop)
 }
 
 // The blocks of each two stops that match.
@@ -117,14 +121,13 @@ fn matching_pairs(group_of: [Zone], blocks: Blocks) -> List<rejoining.Pair> {
 fn choose_zones(stops: Grid, group_of: [Zone], count: ZoneLimit, max_steps: Int) -> Outcome {
   proved require stops.size > 0, is_zoning(group_of, stops.size, stops.size)
   proved require stops.pinned <= count, keeps_pins(group_of, stops.pinned)
-  claim result.best.is_for(stops, count), result.best.is_finished()
+  claim result.is_for(stops, count)
 
   groups =
     stops.between_sets(group_of.map(group => some(group)), count_zones(group_of), stops.pinned)
   unparted = refine(groups, merging.merge_groups(groups, count), count, max_steps)
   if groups.size == stops.size { return unparted }
-  zone_of_group = unparted.best.finished_zones()
-  refine(stops, group_of.map(group => zone_of_group[group]), count, max_steps)
+  refine(stops, unparted.for_members(group_of).zone_of, count, max_steps)
 }
 
 // Looks for better zones than `zone_of`, for places that are either stops or groups of them.
@@ -132,7 +135,7 @@ fn refine(places: Grid, zone_of: [Zone], count: ZoneLimit, max_steps: Int) -> Ou
   proved require places.size > 0,
     is_zoning(zone_of, places.size, count),
     keeps_pins(zone_of, places.pinned)
-  claim result.best.is_for(places, count), result.best.is_finished()
+  claim result.is_for(places, count)
 
   start = Layout.new(places, zone_of.map(zone => some(zone)), count)
   exhausting.search(places, improving.improve(places, start, max_steps), max_steps / 2)
