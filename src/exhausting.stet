@@ -1,7 +1,7 @@
 // Tries every choice of zones that could beat the best so far, by branch and bound. It's sound to
 // give up on a partial layout that already loses as much, because a further stop never lowers a
 // loss.
-import ./layout { Layout, Links, steps_per_stop }
+import ./layout { Layout, Links, work_per_stop }
 import ./loss { Grid, Loss, no_loss }
 import ./zoning { Zone, is_zoning, keeps_pins }
 
@@ -18,17 +18,17 @@ pub fn Outcome.for_members(self, set_of: [Size]) -> Outcome {
   Outcome { zone_of: set_of.map(set => @zone_of[set]), loss: @loss, is_best: @is_best }
 }
 
-type Search { best: Layout, steps_left: Int, stop_order: List<Size> }
+type Search { best: Layout, work_left: Int, stop_order: List<Size> }
 
 // A stop, and the zones that it could still go in, with the cheapest first.
 type Choice { links: Links, zones: List<Zone> }
 
-pub fn search(stops: Grid, take best: Layout, max_steps: Int) -> Outcome {
+pub fn search(stops: Grid, take best: Layout, max_work: Int) -> Outcome {
   proved require best.is_for(stops, best.zone_count()), best.is_finished()
   claim result.is_for(stops, old best.zone_count())
 
   start = Layout.of_pins(stops, best.zone_count())
-  var state = Search { best, steps_left: max_steps, stop_order: heaviest_first(stops) }
+  var state = Search { best, work_left: max_work, stop_order: heaviest_first(stops) }
   is_complete = state.explore(stops, start, stops.pinned)
   Outcome { zone_of: state.best.finished_zones(), loss: state.best.loss, is_best: is_complete }
 }
@@ -55,13 +55,13 @@ spec fn Search.is_for(self, stops: Grid, zone_count: Int) -> Bool {
 fn Search.bound(self) -> Loss { min(@best.loss, Loss { protected: 1 }) }
 
 // Tries each way to finish `layout`, whose stops fill the first `used` zones. Returns false if it
-// ran out of steps.
+// used up its work first.
 fn Search.explore(edit self, stops: Grid, layout: Layout, used: Size) -> Bool {
   proved require @is_for(stops, layout.zone_count()), layout.is_for(stops, layout.zone_count())
   claim @is_for(stops, layout.zone_count())
 
   if layout.loss >= @bound() { return true }
-  if @steps_left <= 0 { return false }
+  if @work_left <= 0 { return false }
   choice = @tightest_choice(stops, layout, used) else {
     @best = layout
     return true
@@ -94,7 +94,7 @@ fn Search.tightest_choice(edit self, stops: Grid, layout: Layout, used: Size) ->
   var tightest: Choice? = none
   for stop in @stop_order {
     if layout.zone_of[stop] is not none { continue }
-    @steps_left -= steps_per_stop(stops.size, layout.zone_count())
+    @work_left -= work_per_stop(stops.size, layout.zone_count())
     links = layout.links(stops, stop)
     var zones = candidates.filter(zone => layout.loss_with(links, zone) < bound)
     if tightest is some(choice) and choice.zones.size <= zones.size { continue }

@@ -4,7 +4,7 @@ import ./samples {
 
 // The other searches usually hand this one the best layout already, so here it gets the worst.
 // Returns whether it's sure of its answer, which then has to be the best.
-fn search_from_the_worst(size: FewStops, limit: FewZones, seed: Int, max_steps: Int) -> Bool {
+fn search_from_the_worst(size: FewStops, limit: FewZones, seed: Int, max_work: Int) -> Bool {
   var village = random_village(size, seed)
 
   // The command refuses a protected journey that's dearer than the way back before it searches.
@@ -17,7 +17,7 @@ fn search_from_the_worst(size: FewStops, limit: FewZones, seed: Int, max_steps: 
 
   stops = Grid.of_stops(village)
   worst = Layout.new(stops, List.filled_by(size, _ => some(Zone(0))), limit)
-  outcome = search(stops, worst, max_steps)
+  outcome = search(stops, worst, max_work)
   loss = model_loss(village, outcome.zone_of)
   if outcome.is_best {
     expect model_least_loss(village, limit) == if loss.0 == 0 { some(loss) } else { none }
@@ -31,16 +31,16 @@ test "it finds the best layout from the worst" (size: FewStops, limit: FewZones,
   expect search_from_the_worst(size, limit, seed, 1_000_000)
 }
 
-type FewSteps = Int where 0 <= it <= 2_000
+type LittleWork = Int where 0 <= it <= 2_000
 
-test "wherever its steps run out, it's only sure of the best layout" (
+test "wherever its work runs out, it's only sure of the best layout" (
   size: FewStops,
   limit: FewZones,
   seed: Int,
-  max_steps: FewSteps,
+  max_work: LittleWork,
 ) {
   set_time_limit(120s)
-  _ = search_from_the_worst(size, limit, seed, max_steps)
+  _ = search_from_the_worst(size, limit, seed, max_work)
 }
 
 test "it finds the best layout that keeps the pinned stops apart" (

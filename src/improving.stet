@@ -3,7 +3,7 @@
 // Moving one stop at a time gets stuck: a price only rises once every cheap journey has left its
 // pair of zones, and that usually takes several moves.
 import random
-import ./layout { Layout, steps_per_stop }
+import ./layout { Layout, work_per_stop }
 import ./loss { Grid, no_loss }
 import ./village { Stop }
 import ./zoning { Zone }
@@ -12,14 +12,14 @@ import ./zoning { Zone }
 const rounds_per_stop = 400
 const stale_rounds = 300  // After this many without a gain, it starts afresh.
 
-// Returns a layout that loses no more than `start`, after at most about `max_steps` steps.
-pub fn improve(stops: Grid, start: Layout, max_steps: Int) -> Layout {
+// Returns a layout that loses no more than `start`, after at most about `max_work`.
+pub fn improve(stops: Grid, start: Layout, max_work: Int) -> Layout {
   proved require start.is_for(stops, start.zone_count()), stops.size > 0, start.is_finished()
   claim result.is_for(stops, start.zone_count()), result.is_finished()
 
   var rng = random.new(0), best = copy start, current = copy start, stale = 0
-  steps_per_round = stops.size * steps_per_stop(stops.size, start.zone_count())
-  rounds = min(rounds_per_stop * stops.size, max_steps / steps_per_round)
+  work_per_round = stops.size * work_per_stop(stops.size, start.zone_count())
+  rounds = min(rounds_per_stop * stops.size, max_work / work_per_round)
   for _ in 0..rounds {
     invariant current.is_for(stops, start.zone_count()), current.is_finished()
 

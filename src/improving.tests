@@ -4,11 +4,11 @@ fn all_in_one_zone(stops: Grid, zone_count: Size) -> Layout {
   Layout.new(stops, List.filled_by(stops.size, _ => some(Zone(0))), zone_count)
 }
 
-test "the result never loses more than the start" (size: FewStops, seed: Int, max_steps: u16) {
+test "the result never loses more than the start" (size: FewStops, seed: Int, max_work: u16) {
   village = random_village(size, seed)
   stops = Grid.of_stops(village)
   start = all_in_one_zone(stops, 3)
-  expect model_loss(village, improve(stops, start, max_steps).finished_zones())
+  expect model_loss(village, improve(stops, start, max_work).finished_zones())
     <= model_loss(village, start.finished_zones())
 }
 

@@ -97,8 +97,8 @@ pub fn Layout.finished_zones(self) -> List<Zone> {
   @zone_of.map(zone => zone else panic("every stop is placed"))
 }
 
-// Roughly how many bundles it takes to weigh one stop against every zone. The searches count their
-// work in these steps and not in time, so that the same files always give the same plan.
-pub fn steps_per_stop(stop_count: Size, zone_count: Size) -> Int {
+// Roughly how many bundles it takes to weigh one stop against every zone. The searches measure
+// their work in bundles and not in time, so that the same files always give the same plan.
+pub fn work_per_stop(stop_count: Size, zone_count: Size) -> Int {
   stop_count + zone_count * zone_count
 }

@@ -3,7 +3,7 @@
 // The other searches keep matching places together. But a hamlet or a named zone seldom matches
 // anything, even if each of its stops does, so they can part those stops for no gain.
 import ./exhausting { Outcome }
-import ./layout { Layout, steps_per_stop }
+import ./layout { Layout, work_per_stop }
 import ./loss { Grid }
 import ./zoning { Zone, count_zones, is_zoning, keeps_pins, numbered_in_order }
 
@@ -18,7 +18,7 @@ pub fn rejoin(
   start: Outcome,
   zone_count: Size,
   pairs: [Pair],
-  max_steps: Int,
+  max_work: Int,
 ) -> Outcome {
   proved require start.is_for(places, zone_count), places.size > 0
   proved require every pair in pairs { pair.0 < places.size and pair.1 < places.size }
@@ -40,7 +40,7 @@ pub fn rejoin(
     }
   }
 
-  parted.truncate(max(max_steps, 0) / (places.size * places.size))
+  parted.truncate(max(max_work, 0) / (places.size * places.size))
   var least = start.loss
   for pair in parted {
     invariant set_of.size == places.size, keeps_pins(set_of, places.pinned)
@@ -54,8 +54,8 @@ pub fn rejoin(
     )
 
     // A search can run over by as much as it takes to weigh each place once.
-    steps = max_steps / parted.size - places.size * steps_per_stop(places.size, zone_count)
-    found = search_sets(places, sets, moved, zone_count, steps)
+    work = max_work / parted.size - places.size * work_per_stop(places.size, zone_count)
+    found = search_sets(places, sets, moved, zone_count, work)
     if found.loss <= least {
       zone_of = found.zone_of
       set_of = sets
@@ -86,7 +86,7 @@ fn search_sets(
   set_of: [Size],
   zone_of: [Zone],
   zone_count: Size,
-  max_steps: Int,
+  max_work: Int,
 ) -> Outcome {
   proved require set_of.size == places.size, keeps_pins(set_of, places.pinned)
   proved require is_zoning(zone_of, places.size, zone_count), keeps_pins(zone_of, places.pinned)
@@ -95,5 +95,5 @@ fn search_sets(
   sets = places.between_sets(set_of.map(set => some(set)), count_zones(set_of), places.pinned)
   firsts = List.filled_by(sets.size, set => set_of.find(set) else panic("no set is empty"))
   start = Layout.new(sets, firsts.map(place => some(zone_of[place])), zone_count)
-  exhausting.search(sets, start, max_steps).for_members(set_of)
+  exhausting.search(sets, start, max_work).for_members(set_of)
 }

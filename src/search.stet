@@ -12,7 +12,7 @@ import ./village { Village }
 import ./zoning { Zone, ZoneLimit, count_zones, is_zoning, keeps_pins, numbered_in_order }
 
 // How much work a search may do. This takes a few seconds.
-const usual_steps = 1_000_000_000
+const usual_work = 1_000_000_000
 
 pub data Found {
   plan: Plan,
@@ -22,7 +22,7 @@ pub data Found {
 }
 
 // It can't reach a clock or real randomness, so the same village always gets the same plan.
-pub fn find_plan(village: Village, limit: ZoneLimit, max_steps: Int = usual_steps) -> Found
+pub fn find_plan(village: Village, limit: ZoneLimit, max_work: Int = usual_work) -> Found
     uses nothing {
   proved require village.is_well_formed(), village.can_be_placed(limit)
   claim if succeeds { result.plan.keeps_promises(village, limit) }
@@ -53,9 +53,9 @@ pub fn find_plan(village: Village, limit: ZoneLimit, max_steps: Int = usual_step
   Outcome { zone_of, is_best, .. } = if village.placing is some(asked) {
     blocks = asked.blocks()
     refusals.check_placed_stops(village, blocks)
-    choose_for_blocks(stops, group_of, blocks, limit, max_steps)
+    choose_for_blocks(stops, group_of, blocks, limit, max_work)
   } else {
-    choose_zones(stops, group_of, min(limit, group_count), max_steps)
+    choose_zones(stops, group_of, min(limit, group_count), max_work)
   }
 
   plan = Plan.fit(village, numbered_in_order(zone_of), limit) catch unfit {
@@ -72,7 +72,7 @@ fn choose_for_blocks(
   group_of: [Zone],
   blocks: Blocks,
   limit: ZoneLimit,
-  max_steps: Int,
+  max_work: Int,
 ) -> Outcome {
   proved require stops.size > 0, group_of.size == stops.size
   proved require blocks.is_for(stops.size), blocks.pinned <= limit
@@ -85,7 +85,7 @@ fn choose_for_blocks(
   places.write_off_loss()
   matching = merging.matching_groups(places)
   count = min(limit, count_zones(matching))
-  var outcome = choose_zones(places, matching, count, max_steps)
+  var outcome = choose_zones(places, matching, count, max_work)
 
   // If each block is one stop and none is pinned, that was the very search that's made with no
   // placed stops. It parts matching stops only for a gain, and rejoining could change its plan,
@@ -93,10 +93,10 @@ fn choose_for_blocks(
   rules_out_nothing = blocks.count == stops.size and blocks.pinned == 0
   if not rules_out_nothing {
     outcome =
-      rejoining.rejoin(places, outcome, count, matching_pairs(group_of, blocks), max_steps / 2)
+      rejoining.rejoin(places, outcome, count, matching_pairs(group_of, blocks), max_work / 2)
   }
 
-  // One zone leaves no choice, though in a large village the steps run out before that's shown.
+  // One zone leaves no choice, though in a large village the work runs out before that's shown.
   if limit == 1 { outcome.is_best = true }
   outcome.for_members(blocks.of_stop)
 }
@@ -116,27 +116,27 @@ fn matching_pairs(group_of: [Zone], blocks: Blocks) -> List<rejoining.Pair> {
   pairs
 }
 
-// Zones the groups first, and then the stops. Neither step takes a layout that isn't better than
+// Zones the groups first, and then the stops. Neither stage takes a layout that isn't better than
 // the one it was given, so matching stops are only parted for a gain.
-fn choose_zones(stops: Grid, group_of: [Zone], count: ZoneLimit, max_steps: Int) -> Outcome {
+fn choose_zones(stops: Grid, group_of: [Zone], count: ZoneLimit, max_work: Int) -> Outcome {
   proved require stops.size > 0, is_zoning(group_of, stops.size, stops.size)
   proved require stops.pinned <= count, keeps_pins(group_of, stops.pinned)
   claim result.is_for(stops, count)
 
   groups =
     stops.between_sets(group_of.map(group => some(group)), count_zones(group_of), stops.pinned)
-  unparted = refine(groups, merging.merge_groups(groups, count), count, max_steps)
+  unparted = refine(groups, merging.merge_groups(groups, count), count, max_work)
   if groups.size == stops.size { return unparted }
-  refine(stops, unparted.for_members(group_of).zone_of, count, max_steps)
+  refine(stops, unparted.for_members(group_of).zone_of, count, max_work)
 }
 
 // Looks for better zones than `zone_of`, for places that are either stops or groups of them.
-fn refine(places: Grid, zone_of: [Zone], count: ZoneLimit, max_steps: Int) -> Outcome {
+fn refine(places: Grid, zone_of: [Zone], count: ZoneLimit, max_work: Int) -> Outcome {
   proved require places.size > 0,
     is_zoning(zone_of, places.size, count),
     keeps_pins(zone_of, places.pinned)
   claim result.is_for(places, count)
 
   start = Layout.new(places, zone_of.map(zone => some(zone)), count)
-  exhausting.search(places, improving.improve(places, start, max_steps), max_steps / 2)
+  exhausting.search(places, improving.improve(places, start, max_work), max_work / 2)
 }

@@ -6,7 +6,7 @@ import ./samples {
 }
 import ./village { Journey, max_fare, max_yearly_trips }
 
-// Four stops along a road, with 100 yen for each step.
+// Four stops along a road, with 100 yen from each to the next.
 fn road() -> Village { village_of(4, (a, b) => 100 * (b - a)) }
 
 test "spare zones aren't used" {
@@ -50,9 +50,9 @@ fn model_obstacle(village: Village) -> Obstacle {
   if fits_with_more_zones { :too_few_zones } else { :placed_stops }
 }
 
-fn expect_the_models_plan(village: Village, limit: ZoneLimit, max_steps: Int) {
+fn expect_the_models_plan(village: Village, limit: ZoneLimit, max_work: Int) {
   least = model_least_loss(village, limit)
-  found = find_plan(village, limit, max_steps) catch refusal {
+  found = find_plan(village, limit, max_work) catch refusal {
     expect least is none and not refusal.changes.is_empty()
     expect refusal.obstacle == model_obstacle(village)
     return
@@ -132,7 +132,7 @@ fn placed(village: Village, place: fn(Int) -> Place) -> Village {
   Village { ..village, placing: Placing { places, zone_names } }
 }
 
-test "the only choice is certain, even with no steps to search" {
+test "the only choice is certain, even with no work allowed for the search" {
   village = village_of(30, (a, b) => 100 * (b - a))
   (asked, limit) = each(
     (placed(village, stop => Place { zone: "Z{stop % 4}" }), 9),
@@ -147,7 +147,7 @@ test "the only choice is certain, even with no steps to search" {
     (placed(village, _ => Place {}), 1),
   )
 
-  expect find_plan(asked, limit, max_steps: 0).is_best
+  expect find_plan(asked, limit, max_work: 0).is_best
 }
 
 test "a file that rules out no plan changes no zone" (limit: FewZones, named: u8, seed: Int) {
@@ -173,7 +173,7 @@ fn model_groups(village: Village) -> List<Size> {
 type ManyStops = Int where 12 <= it <= 24
 type FewHamlets = Int where 4 <= it <= 6
 
-// The steps are enough to try every choice for the groups, but seldom for the stops.
+// The work allowed is enough to try every choice for the groups, but seldom for the stops.
 test "matching stops are only parted to beat every plan that keeps them together" (
   size: ManyStops,
   hamlets: FewHamlets,
@@ -201,9 +201,9 @@ test "matching stops are only parted to beat every plan that keeps them together
 
 test "a search that's cut short doesn't claim to be sure" {
   var village = road()
-  expect not find_plan(village, 2, max_steps: 0).is_best
+  expect not find_plan(village, 2, max_work: 0).is_best
   for edit journey in village.journeys { journey.is_protected = true }
-  expect find_plan(village, 2, max_steps: 0) fails Refusal { obstacle: :none_found, .. }
+  expect find_plan(village, 2, max_work: 0) fails Refusal { obstacle: :none_found, .. }
   expect find_plan(village, 2) fails Refusal { obstacle: :too_few_zones, .. }
 }
 
