@@ -62,8 +62,8 @@ claim before report.summary(village, found, changes) {
 fn read_file<T: Owned>(file: cli.File, parse: fn([u8]) -> T fails sheet.Problem) -> T {
   bytes = io.read(file.path()) catch e { fail Failure { exit: :bad_input, message: e.unquoted() } }
   parse(bytes) catch problem {
-    place = if problem.line is some(line) { "{file.text()}, line {line}" } else { file.text() }
-    message = printf.replace_control_chars("{place}: {problem.message}")
+    location = if problem.line is some(line) { "{file.text()}, line {line}" } else { file.text() }
+    message = printf.replace_control_chars("{location}: {problem.message}")
     fail Failure { exit: :bad_input, message }
   }
 }

@@ -2,7 +2,7 @@
 // so the ' that guards a name against being run as a formula is taken off again.
 import ./fare_table { FareTable }
 import ./guard
-import ./placing { Place, Placing }
+import ./placing { Placing, Request }
 import ./sheet { Row, Sheet, column, optional_column }
 import ./village { Stop }
 import ./zoning { ZoneLimit }
@@ -33,37 +33,37 @@ fn read_rows(list: Sheet, fares: FareTable, limit: ZoneLimit) -> Placing {
     fail list.header.problem(`no column is called "zone" or "hamlet"`)
   }
 
-  var places = List.filled(fares.stops.size, Place {}), listed = Set<Stop>()
+  var requests = List.filled(fares.stops.size, Request {}), listed = Set<Stop>()
   var zones = Spellings(), hamlets = Spellings()
   for row in list.rows {
-    invariant places.size == fares.stops.size, zones.size <= limit
-    invariant every known in places {
+    invariant requests.size == fares.stops.size, zones.size <= limit
+    invariant every known in requests {
       if known.zone is some(name) {
         any _, spelling in zones { spelling == name }
       }
     }
 
-    invariant every a in places {
-      every b in places { a.agrees_with(b) }
+    invariant every a in requests {
+      every b in requests { a.agrees_with(b) }
     }
 
-    place = Place {
+    request = Request {
       zone: name_in(row, zone_column, edit zones),
       hamlet: name_in(row, hamlet_column, edit hamlets),
     }
 
-    if row.cell(stop_column).is_empty() and place.is_blank() { continue }
+    if row.cell(stop_column).is_empty() and request.is_blank() { continue }
     stop = stop_in(row, stop_column, fares)
     if not listed.add(stop) { fail row.problem("\"{fares.stops[stop]}\" has two rows") }
-    check_hamlet(place, places, row)
-    if place.zone is some(name) and zones.size > limit {
+    check_hamlet(request, requests, row)
+    if request.zone is some(name) and zones.size > limit {
       fail row.problem("\"{name}\" is one named zone too many, since --zones is {limit}")
     }
 
-    places[stop] = place
+    requests[stop] = request
   }
 
-  Placing { places, zone_names: zones.values() }
+  Placing { requests, zone_names: zones.values() }
 }
 
 // Other columns are ignored, so a slip in the heading of one that's optional would go unnoticed.
@@ -97,10 +97,10 @@ fn name_in(row: Row, at: Size?, edit spellings: Spellings) -> Text? {
   spellings.get_or_insert(sheet.name_key(name), name)
 }
 
-fn check_hamlet(place: Place, earlier: [Place], row: Row) {
-  claim succeeds == every other in earlier { place.agrees_with(other) }
+fn check_hamlet(request: Request, earlier: [Request], row: Row) {
+  claim succeeds == every other in earlier { request.agrees_with(other) }
 
-  Place { zone: some(zone), hamlet: some(hamlet) } = place else return
+  Request { zone: some(zone), hamlet: some(hamlet) } = request else return
   for other in earlier {
     if other.hamlet == hamlet and other.zone is some(first) and first != zone {
       fail row.problem("the hamlet \"{hamlet}\" has stops in two zones, \"{first}\" and \"{zone}\"")

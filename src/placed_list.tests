@@ -10,14 +10,14 @@ fn read_text(text: Str, limit: ZoneLimit = 2) -> Placing {
 test "names match as stops' do, and are kept as they were first spelled" {
   placed =
     read_text("note,Hamlet,ZONE,stop\nx,Ford,Town,farm\n,ＦＯＲＤ, ｔｏｗｎ ,Hall\n,town,,'Bay")
-  in_town = Place { zone: "Town", hamlet: "Ford" }
-  expect placed.places == [in_town, in_town, Place {}, Place { hamlet: "town" }, Place {}]
+  in_town = Request { zone: "Town", hamlet: "Ford" }
+  expect placed.requests == [in_town, in_town, Request {}, Request { hamlet: "town" }, Request {}]
   expect placed.zone_names == ["Town"]
 }
 
 test "a blank cell, a stop with no row and a row with only a note ask for nothing" {
   placed = read_text(each("stop,zone", "stop,hamlet\nHall,\nFarm", "stop,zone,note\n,,to do"))
-  expect placed.places.all(place => place.is_blank()) and placed.zone_names.is_empty()
+  expect placed.requests.all(request => request.is_blank()) and placed.zone_names.is_empty()
 }
 
 fn is_read_as_blank(cell: Str) -> Bool {
@@ -75,12 +75,12 @@ fn TypedCell.text(self) -> Text {
 test "the first ditto mark in a zone or a hamlet is refused, and one in a note is ignored" (
   rows: [(TypedCell, TypedCell, TypedCell); 3],
 ) {
-  var text = "stop,zone,hamlet,note", places = List<Place>()
+  var text = "stop,zone,hamlet,note", requests = List<Request>()
   for at, (zone, hamlet, note) in rows {
     text.add(
       "\n" + csv_line([["Hall", "Farm", "@Home"][at], zone.text(), hamlet.text(), note.text()])
     )
-    places.push(Place {
+    requests.push(Request {
       zone: if zone is :name { zone.text() } else { none },
       hamlet: if hamlet is :name { hamlet.text() } else { none },
     })
@@ -93,14 +93,14 @@ test "the first ditto mark in a zone or a hamlet is refused, and one in a note i
     return
   }
 
-  expect read_text(text).places[..3] == places
+  expect read_text(text).requests[..3] == requests
 }
 
 test "a name is the same with or without its guard against formulas" {
   home = each("@Home", "'@Home")
   mill = each("'=Mill", "''=Mill")
   placed = read_text("stop,zone\n{home},'=Top\n{mill},=top")
-  expect placed.places.map(place => place.zone) == [none, none, "=Top", none, "=Top"]
+  expect placed.requests.map(request => request.zone) == [none, none, "=Top", none, "=Top"]
 }
 
 test "a name has no spaces around it once its guard is off, so zones.csv reads back the same" {
@@ -150,8 +150,8 @@ test "a column that begins like a missing one is refused, and any other is read 
   } else if read_at.is_empty() {
     expect problem_in(() => read_text(text)) == `1: no column is called "zone" or "hamlet"`
   } else {
-    expect read_text(text).places[0]
-      == Place { zone: read_at.get(:zone), hamlet: read_at.get(:hamlet) }
+    expect read_text(text).requests[0]
+      == Request { zone: read_at.get(:zone), hamlet: read_at.get(:hamlet) }
   }
 }
 

@@ -3,37 +3,37 @@ import ./village { Stop }
 import ./zoning { Zone, is_zoning }
 
 // What one stop's own row asks for. A name is always spelled as it first was, so `==` compares it.
-pub data Place { zone: Text? = none, hamlet: Text? = none }
+pub data Request { zone: Text? = none, hamlet: Text? = none }
 
-pub fn Place.is_blank(self) -> Bool { @zone is none and @hamlet is none }
+pub fn Request.is_blank(self) -> Bool { @zone is none and @hamlet is none }
 
-pub data Placing { places: List<Place>, zone_names: List<Text> }
+pub data Placing { requests: List<Request>, zone_names: List<Text> }
 
-// Whether it has a place for each stop, names at most `limit` zones, and puts no hamlet in two.
+// Whether it has a request for each stop, names at most `limit` zones, and puts no hamlet in two.
 pub spec fn Placing.is_for(self, stop_count: Int, limit: Int) -> Bool {
-  @places.size == stop_count
+  @requests.size == stop_count
     and @zone_names.size <= limit
-    and (every place in @places {
-      if place.zone is some(name) { @zone_names.has(name) }
+    and (every request in @requests {
+      if request.zone is some(name) { @zone_names.has(name) }
     })
-    and every a in @places {
-      every b in @places { a.agrees_with(b) }
+    and every a in @requests {
+      every b in @requests { a.agrees_with(b) }
     }
 }
 
-spec fn Place.is_in_hamlet_of(self, other: Place) -> Bool {
+spec fn Request.is_in_hamlet_of(self, other: Request) -> Bool {
   @hamlet is not none and @hamlet == other.hamlet
 }
 
-pub spec fn Place.agrees_with(self, other: Place) -> Bool {
+pub spec fn Request.agrees_with(self, other: Request) -> Bool {
   @zone is none or other.zone is none or @zone == other.zone or not @is_in_hamlet_of(other)
 }
 
 // Whether each hamlet is whole, and stops with named zones share one just when the name is the
 // same.
 pub spec fn Placing.allows(self, zone_of: [Zone]) -> Bool {
-  zone_of.size == @places.size and every a, first in @places {
-    every b, second in @places {
+  zone_of.size == @requests.size and every a, first in @requests {
+    every b, second in @requests {
       (if first.is_in_hamlet_of(second) { zone_of[a] == zone_of[b] })
         and if first.zone is not none and second.zone is not none {
           (zone_of[a] == zone_of[b]) == (first.zone == second.zone)
@@ -76,12 +76,12 @@ pub spec fn Blocks.are_kept_by(self, zone_of: [Zone]) -> Bool {
 }
 
 fn Placing.block(self, stop: Stop) -> Block {
-  proved require stop < @places.size
+  proved require stop < @requests.size
 
-  place = @places[stop]
-  if place.zone is some(name) { return :zone(name) }
-  hamlet = place.hamlet else return :alone(stop)
-  for other in @places {
+  request = @requests[stop]
+  if request.zone is some(name) { return :zone(name) }
+  hamlet = request.hamlet else return :alone(stop)
+  for other in @requests {
     if other.hamlet == hamlet and other.zone is some(name) { return :zone(name) }
   }
 
@@ -89,8 +89,8 @@ fn Placing.block(self, stop: Stop) -> Block {
 }
 
 pub fn Placing.blocks(self) -> Blocks {
-  proved require @is_for(@places.size, @zone_names.size)
-  claim result.is_for(@places.size), result.pinned <= @zone_names.size
+  proved require @is_for(@requests.size, @zone_names.size)
+  claim result.is_for(@requests.size), result.pinned <= @zone_names.size
   claim every zone_of: List<Zone> {
     if result.are_kept_by(zone_of) { @allows(zone_of) }
   }
@@ -103,7 +103,7 @@ pub fn Placing.blocks(self) -> Blocks {
   pinned = blocks.size
 
   var of_stop = List<Size>()
-  for stop in 0..@places.size {
+  for stop in 0..@requests.size {
     invariant is_zoning(of_stop, stop, blocks.size), pinned <= blocks.size
     invariant every done, number in of_stop { blocks[number] == @block(done) }
     invariant every number in of_stop {

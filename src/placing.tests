@@ -1,13 +1,13 @@
 test "a hamlet goes with the named zone of any of its stops, and not with its namesake" {
-  places: List<Place> = [
-    Place {},
-    Place { hamlet: "Ford" },
-    Place { hamlet: "North" },
-    Place { zone: "South", hamlet: "Ford" },
-    Place { zone: "North" },
-    Place { hamlet: "North" },
+  requests: List<Request> = [
+    Request {},
+    Request { hamlet: "Ford" },
+    Request { hamlet: "North" },
+    Request { zone: "South", hamlet: "Ford" },
+    Request { zone: "North" },
+    Request { hamlet: "North" },
   ]
 
-  expect Placing { places, zone_names: ["South", "North"] }.blocks()
+  expect Placing { requests, zone_names: ["South", "North"] }.blocks()
     == Blocks { of_stop: [2, 0, 3, 0, 1, 3], count: 4, pinned: 2 }
 }

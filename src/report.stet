@@ -24,19 +24,19 @@ fn zone_names(village: Village, plan: Plan) -> List<Text> {
 
   // Each stop that was given a named zone is in a zone of that name.
   claim if village.placing is some(asked) {
-    every stop, place in asked.places {
-      if place.zone is some(name) { result[plan.zone_of[stop]] == name }
+    every stop, request in asked.requests {
+      if request.zone is some(name) { result[plan.zone_of[stop]] == name }
     }
   }
 
   var given = List<Text?>.filled(plan.zone_count(), none), taken = Set<Text>()
   if village.placing is some(asked) {
-    for stop, place in asked.places {
+    for stop, request in asked.requests {
       invariant every done in 0..stop {
-        asked.places[done].zone is none or given[plan.zone_of[done]] == asked.places[done].zone
+        asked.requests[done].zone is none or given[plan.zone_of[done]] == asked.requests[done].zone
       }
 
-      name = place.zone else continue
+      name = request.zone else continue
       given[plan.zone_of[stop]] = name
       _ = taken.add(sheet.name_key(name))
     }
@@ -132,7 +132,7 @@ pub fn summary(village: Village, found: Found, changes: [Change]) -> Text {
 
     """
   if village.placing is some(asked) {
-    placed_count = asked.places.count(place => not place.is_blank())
+    placed_count = asked.requests.count(request => not request.is_blank())
     text.add("Placed stops:       {placed_count.with_commas()} kept\n")
   }
 

@@ -1,4 +1,4 @@
-import ./placing { Place, Placing }
+import ./placing { Placing, Request }
 import ./village { Journey }
 
 const to_clinic = Journey { from: 0, to: 2, fare: 1500, trips: 40 }
@@ -29,8 +29,8 @@ test "the files open in a spreadsheet, with no name run as a formula" {
 
 test "a named zone is guarded like a stop, and the numbers skip the names" {
   var village = small_village()
-  places: List<Place> = [Place { zone: "=Top" }, Place {}, Place { zone: "１" }]
-  village.placing = Placing { places, zone_names: ["１", "=Top"] }
+  requests: List<Request> = [Request { zone: "=Top" }, Request {}, Request { zone: "１" }]
+  village.placing = Placing { requests, zone_names: ["１", "=Top"] }
   plan = Plan.fit(village, [0, 1, 2], 3)
   expect csv.rows(zones_file(village, plan), ',').map(row => row[1]) == ["zone", "'=Top", "2", "１"]
   prices = csv.rows(prices_file(village, plan), ',')

@@ -1,6 +1,6 @@
 // Villages for the tests, and a slow, plain model that calls none of the program's code.
 import random
-import ./placing { Place, Placing }
+import ./placing { Placing, Request }
 import ./village { Journey, Village }
 
 pub type FewStops = Int where 2 <= it <= 7
@@ -65,21 +65,22 @@ pub fn village_of_hamlets(size: Int, hamlets: Int, protected: Int, seed: Int) ->
 // names are numbers or formulas, and the hamlets have the zones' names.
 pub fn with_placed_stops(village: Village, limit: Int, seed: Int) -> Village {
   names: List<Text> = ["North", "2", "=Hill, east", "１"]
-  var rng = random.new(seed +% 1), places = List<Place>()
+  var rng = random.new(seed +% 1), requests = List<Request>()
   (zone_chance, hamlet_chance) = (0.2 * F64(rng.below(5)), 0.25 * F64(rng.below(4)))
   for _ in village.stops {
-    var place = Place {}
-    if rng.chance(hamlet_chance) { place.hamlet = names[rng.below(3)] }
+    var request = Request {}
+    if rng.chance(hamlet_chance) { request.hamlet = names[rng.below(3)] }
     if rng.chance(zone_chance) {
-      named = places.first_where(other => in_one_hamlet(other, place) and other.zone is not none)
-      place.zone = named?.zone else names[rng.below(min(limit, names.size))]
+      named =
+        requests.first_where(other => in_one_hamlet(other, request) and other.zone is not none)
+      request.zone = named?.zone else names[rng.below(min(limit, names.size))]
     }
 
-    places.push(place)
+    requests.push(request)
   }
 
-  zone_names = Set.of(places.filter_map(place => place.zone)).keys()
-  Village { ..village, placing: Placing { places, zone_names } }
+  zone_names = Set.of(requests.filter_map(request => request.zone)).keys()
+  Village { ..village, placing: Placing { requests, zone_names } }
 }
 
 // Asks for a step, and adds a few yen to some paid fares. That's usually the same both ways, and
@@ -107,12 +108,12 @@ fn both_ways(journey: Journey) -> (Int, Int) {
 
 pub fn without_step(village: Village) -> Village { Village { ..village, asked_step: none } }
 
-fn in_one_hamlet(a: Place, b: Place) -> Bool { a.hamlet is not none and a.hamlet == b.hamlet }
+fn in_one_hamlet(a: Request, b: Request) -> Bool { a.hamlet is not none and a.hamlet == b.hamlet }
 
 pub fn model_obeys(village: Village, zone_of: [Size]) -> Bool {
   asked = village.placing else return true
-  for a, first in asked.places {
-    for b, second in asked.places {
+  for a, first in asked.requests {
+    for b, second in asked.requests {
       is_shared = zone_of[a] == zone_of[b]
       if in_one_hamlet(first, second) and not is_shared { return false }
       if first.zone is some(one) and second.zone is some(other) and is_shared != (one == other) {

@@ -1,4 +1,4 @@
-import ./placing { Place, Placing }
+import ./placing { Placing, Request }
 import ./plan { Change }
 import ./samples {
   FewStops, FewZones, each_stop_alone, model_fare, model_least_loss, model_loss, random_village,
@@ -126,25 +126,25 @@ test "a journey is dearer than its way back by the fares as typed" {
   expect found.uneven_count == 1 and found.group_count == 1 and found.plan.price(0, 0) == 300
 }
 
-fn placed(village: Village, place: fn(Int) -> Place) -> Village {
-  places = List.filled_by(village.stops.size, stop => place(stop))
-  zone_names = Set.of(places.filter_map(each_place => each_place.zone)).keys()
-  Village { ..village, placing: Placing { places, zone_names } }
+fn placed(village: Village, request: fn(Int) -> Request) -> Village {
+  requests = List.filled_by(village.stops.size, stop => request(stop))
+  zone_names = Set.of(requests.filter_map(each_request => each_request.zone)).keys()
+  Village { ..village, placing: Placing { requests, zone_names } }
 }
 
 test "the only choice is certain, even with no work allowed for the search" {
   village = village_of(30, (a, b) => 100 * (b - a))
   (asked, limit) = each(
-    (placed(village, stop => Place { zone: "Z{stop % 4}" }), 9),
+    (placed(village, stop => Request { zone: "Z{stop % 4}" }), 9),
     (
-      placed(village, stop => Place {
+      placed(village, stop => Request {
         hamlet: "H{stop % 4}",
         zone: if stop < 4 { some("Z{stop}") } else { none },
       }),
       4,
     ),
-    (placed(village, _ => Place { hamlet: "All" }), 9),
-    (placed(village, _ => Place {}), 1),
+    (placed(village, _ => Request { hamlet: "All" }), 9),
+    (placed(village, _ => Request {}), 1),
   )
 
   expect find_plan(asked, limit, max_work: 0).is_best
@@ -152,7 +152,8 @@ test "the only choice is certain, even with no work allowed for the search" {
 
 test "a file that rules out no plan changes no zone" (limit: FewZones, named: u8, seed: Int) {
   village = village_of_hamlets(14, 6, 0, seed)
-  asked = placed(village, stop => if stop == named % 16 { Place { zone: "A" } } else { Place {} })
+  asked =
+    placed(village, stop => if stop == named % 16 { Request { zone: "A" } } else { Request {} })
   expect find_plan(asked, limit, 10_000).plan == find_plan(village, limit, 10_000).plan
 }
 
@@ -217,7 +218,7 @@ test "matching stops follow one of theirs that's placed, and take no spare zone"
   // Stops 0 to 3 match, and stop 4 is dearer. Stops 2 and 3 lose nothing by joining either name.
   village = village_of(5, (_, b) => if b == 4 { 500 } else { 200 })
   names: List<Text?> = ["North", "South", none, none, "North"]
-  zone_of = find_plan(placed(village, stop => Place { zone: names[stop] }), 5).plan.zone_of
+  zone_of = find_plan(placed(village, stop => Request { zone: names[stop] }), 5).plan.zone_of
   expect Set.of(zone_of).size == 2 and zone_of[2] == zone_of[3]
 }
 

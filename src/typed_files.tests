@@ -222,13 +222,13 @@ fn typed_blank(edit rng: random.Rng) -> Text {
 // A stop that asks for nothing may have no row, and a column that nobody uses may be left out.
 pub fn placed_list(asked: Placing, seed: Int) -> Text {
   var rng = random.new(seed), rows = List<List<Text>>()
-  has_zones = asked.places.any(place => place.zone is not none) or rng.chance(0.5)
-  for stop, place in asked.places {
-    if place.zone is none and place.hamlet is none and rng.chance(0.5) { continue }
-    hamlet = place.hamlet.map(name => one_of([name, name.upper_ascii()], edit rng))
+  has_zones = asked.requests.any(request => request.zone is not none) or rng.chance(0.5)
+  for stop, request in asked.requests {
+    if request.zone is none and request.hamlet is none and rng.chance(0.5) { continue }
+    hamlet = request.hamlet.map(name => one_of([name, name.upper_ascii()], edit rng))
     rows.push([
       guarded(typed_name(stop, edit rng), edit rng),
-      if place.zone is some(name) { guarded(name, edit rng) } else { typed_blank(edit rng) },
+      if request.zone is some(name) { guarded(name, edit rng) } else { typed_blank(edit rng) },
       if hamlet is some(name) { guarded(name, edit rng) } else { typed_blank(edit rng) },
       "council",
     ])

@@ -10,12 +10,12 @@ import ../village { Journey, Village }
 
 // Each zone's name, for zones that are counted in the order of their first stops.
 fn model_names(village: Village, zone_of: [Size]) -> List<Text> {
-  places = village.placing?.places else []
-  taken = places.filter_map(place => place.zone).map(name => name.replace("１", "1"))
+  requests = village.placing?.requests else []
+  taken = requests.filter_map(request => request.zone).map(name => name.replace("１", "1"))
   var numbers = List.filled_by(20, at => "{at + 1}").filter(number => not taken.has(number))
   List.filled_by(Set.of(zone_of).size, zone => {
-    for stop, place in places {
-      if zone_of[stop] == zone and place.zone is some(name) { return name }
+    for stop, request in requests {
+      if zone_of[stop] == zone and request.zone is some(name) { return name }
     }
 
     numbers.remove(0)
@@ -88,7 +88,7 @@ fn expect_summary(summary: Str, village: Village, zone_of: [Size]) {
   after = journeys.sum(journey => journey.trips * model_fare(village, zone_of, journey))
   var lines = summary.lines(), kept = "protected fares"
   if village.placing is some(asked) {
-    count = asked.places.count(place => place.zone is not none or place.hamlet is not none)
+    count = asked.requests.count(request => request.zone is not none or request.hamlet is not none)
     expect lines.remove(3) == "Placed stops:       {count} kept"
     kept = "placed stops and protected fares"
   }
