@@ -1,5 +1,5 @@
 // Measures what the village gives up when journeys have to share one price.
-import ./village { Journey, PriceStep, Stop, Village, Yen, max_fare }
+import ./village { Journey, PriceStep, Village, Yen, max_fare }
 
 // Yen, added up in three ways. One loss is less than another by the first field that differs.
 pub data Loss {
@@ -67,8 +67,12 @@ fn Bundle.add_direction(edit self, journey: Journey, step: PriceStep) {
   @loss_if_free = @loss_per_yen.times(@price)
 }
 
-// A bundle for each pair of places, the same both ways. The places are stops, or sets of stops.
-// The first `pinned` places have to stay apart, so each is kept in the zone with its own number.
+// What the search moves as a whole: one stop, or a set of stops such as a group or a block. It's a
+// position in a Grid.
+pub type Unit = Size
+
+// A bundle for each pair of units, the same both ways. The first `pinned` units have to stay apart,
+// so each is kept in the zone with its own number.
 pub type Grid { pub readonly size: Size, pub readonly pinned: Size, bundles: List<Bundle> }
   claim @pinned <= @size
 
@@ -91,31 +95,31 @@ pub fn Grid.of_stops(village: Village) -> Grid {
   grid
 }
 
-pub fn Grid.at(self, a: Size, b: Size) -> Bundle {
+pub fn Grid.at(self, a: Unit, b: Unit) -> Bundle {
   proved require a < @size, b < @size
 
   @bundles[a * @size + b]
 }
 
-fn Grid.set(edit self, a: Size, b: Size, bundle: Bundle) {
+fn Grid.set(edit self, a: Unit, b: Unit, bundle: Bundle) {
   proved require a < @size, b < @size
 
   @bundles[a * @size + b] = bundle
   @bundles[b * @size + a] = bundle
 }
 
-pub fn Grid.add(edit self, a: Size, b: Size, bundle: Bundle) {
+pub fn Grid.add(edit self, a: Unit, b: Unit, bundle: Bundle) {
   proved require a < @size, b < @size
 
   @set(a, b, @at(a, b).joined(bundle))
 }
 
-// The grid between `count` sets of stops. A stop whose set is none is left out.
+// The grid between `count` sets of these units. A unit whose set is none is left out.
 pub fn Grid.between_sets(self, set_of: [Size?], count: Size, pinned: Size = 0) -> Grid {
   proved require set_of.size == @size,
     pinned <= count,
-    every place in set_of {
-      if place is some(set) { set < count }
+    every given in set_of {
+      if given is some(set) { set < count }
     }
 
   var grid = Grid.empty(count, pinned)
@@ -132,7 +136,7 @@ pub fn Grid.between_sets(self, set_of: [Size?], count: Size, pinned: Size = 0) -
   grid
 }
 
-// Stops counting what's been lost so far, for places that no plan can split.
+// Stops counting what's been lost so far, for units that no plan can split.
 pub fn Grid.write_off_loss(edit self) {
   for edit bundle in @bundles {
     bundle.loss_if_free = bundle.loss_per_yen.times(bundle.price)
@@ -148,11 +152,11 @@ pub fn Grid.loss(self) -> Loss {
   total
 }
 
-// What would be lost if every journey to or from this place were free.
-pub fn Grid.at_stake(self, place: Size) -> Loss {
-  proved require place < @size
+// What would be lost if every journey to or from this unit were free.
+pub fn Grid.at_stake(self, unit: Unit) -> Loss {
+  proved require unit < @size
 
   var total = no_loss
-  for other in 0..@size { total = total.plus(@at(place, other).loss_if_free) }
+  for other in 0..@size { total = total.plus(@at(unit, other).loss_if_free) }
   total
 }

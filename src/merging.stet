@@ -1,43 +1,43 @@
-// Makes the first choice of zones: groups the stops whose fares match, and then merges groups.
-import ./loss { Grid, Loss, no_loss }
+// Makes the first choice of zones: groups the units whose fares match, and then merges groups.
+import ./loss { Grid, Loss, Unit, no_loss }
 import ./zoning { Zone, ZoneLimit, is_zoning, keeps_pins, numbered_in_order }
 
-// Returns each stop's group. Stops match if they can share a zone without changing any fare.
-// Each pinned stop starts a group, even if it matches another.
-pub fn matching_groups(stops: Grid) -> List<Zone> {
-  claim is_zoning(result, stops.size, stops.size), keeps_pins(result, stops.pinned)
+// Returns each unit's group. Units match if they can share a zone without changing any fare.
+// Each pinned unit starts a group, even if it matches another.
+pub fn matching_groups(units: Grid) -> List<Zone> {
+  claim is_zoning(result, units.size, units.size), keeps_pins(result, units.pinned)
 
-  var founders = List<Size>(), group_of = List<Zone>()
-  for stop in 0..stops.size {
+  var founders = List<Unit>(), group_of = List<Zone>()
+  for unit in 0..units.size {
     group = founders.find_where(
-      founder => stop >= stops.pinned and fares_match(stops, founder, stop)
+      founder => unit >= units.pinned and fares_match(units, founder, unit)
     ) else founders.size
-    if group == founders.size { founders.push(stop) }
+    if group == founders.size { founders.push(unit) }
     group_of.push(group)
   }
 
   group_of
 }
 
-fn fares_match(stops: Grid, a: Size, b: Size) -> Bool {
-  proved require a < stops.size, b < stops.size
+fn fares_match(units: Grid, a: Unit, b: Unit) -> Bool {
+  proved require a < units.size, b < units.size
 
-  for other in 0..stops.size {
-    if other != a and other != b and loss_toward(stops, a, b, other) != no_loss { return false }
+  for other in 0..units.size {
+    if other != a and other != b and loss_toward(units, a, b, other) != no_loss { return false }
   }
 
-  loss_inside(stops, a, b) == no_loss
+  loss_inside(units, a, b) == no_loss
 }
 
-// What merging a and b loses on the journeys between them and another place.
-fn loss_toward(grid: Grid, a: Size, b: Size, other: Size) -> Loss {
+// What merging a and b loses on the journeys between them and another unit.
+fn loss_toward(grid: Grid, a: Unit, b: Unit, other: Unit) -> Loss {
   proved require a < grid.size, b < grid.size, other < grid.size
 
   grid.at(a, other).loss_of_joining(grid.at(b, other))
 }
 
 // What merging a and b loses on the journeys that would stay inside the merged zone.
-fn loss_inside(grid: Grid, a: Size, b: Size) -> Loss {
+fn loss_inside(grid: Grid, a: Unit, b: Unit) -> Loss {
   proved require a < grid.size, b < grid.size
 
   (own, between) = (grid.at(a, a), grid.at(a, b))
@@ -52,7 +52,7 @@ pub fn merge_groups(groups: Grid, limit: ZoneLimit) -> List<Zone> {
 
   group_count = groups.size
   var grid = copy groups
-  var live = List.filled_by(group_count, group => Size(group))
+  var live = List.filled_by(group_count, group => Unit(group))
   var merges = possible_merges(grid), zone_of = copy live
   prove every group in 0..group_count { live[group] == group and live.has(group) }
   prove every group in live { group < grid.size }
@@ -82,12 +82,12 @@ pub fn merge_groups(groups: Grid, limit: ZoneLimit) -> List<Zone> {
 
 // `loss_outside` is the sum of `loss_toward` each other live group. Keeping it up to date, and not
 // working it out afresh in each round, makes merging cubic in the number of groups and not quartic.
-type Merge { a: Size, b: Size, loss_outside: Loss }
+type Merge { a: Unit, b: Unit, loss_outside: Loss }
 
 fn possible_merges(grid: Grid) -> List<Merge> {
   claim every merge in result { merge.a < merge.b < grid.size and merge.b >= grid.pinned }
 
-  all = List.filled_by(grid.size, group => Size(group))
+  all = List.filled_by(grid.size, group => Unit(group))
   var merges = List<Merge>()
   for a in all {
     for b in all[max(a + 1, grid.pinned)..] {
@@ -98,7 +98,7 @@ fn possible_merges(grid: Grid) -> List<Merge> {
   merges
 }
 
-fn loss_outside(grid: Grid, a: Size, b: Size, live: [Size]) -> Loss {
+fn loss_outside(grid: Grid, a: Unit, b: Unit, live: [Unit]) -> Loss {
   proved require a < grid.size, b < grid.size, every other in live { other < grid.size }
 
   var total = no_loss
@@ -110,7 +110,7 @@ fn loss_outside(grid: Grid, a: Size, b: Size, live: [Size]) -> Loss {
 }
 
 // Adds the journeys of `gone` to those of `kept`. `live` and `merges` no longer mention `gone`.
-fn absorb(edit grid: Grid, edit merges: [Merge], kept: Size, gone: Size, live: [Size]) {
+fn absorb(edit grid: Grid, edit merges: [Merge], kept: Unit, gone: Unit, live: [Unit]) {
   proved require kept < grid.size, gone < grid.size, every other in live { other < grid.size }
   proved require every merge in merges { merge.a < grid.size and merge.b < grid.size }
   claim every at, merge in merges {

@@ -78,14 +78,14 @@ fn choose_for_blocks(
   proved require blocks.is_for(stops.size), blocks.pinned <= limit
   claim is_zoning(result.zone_of, stops.size, limit), blocks.are_kept_by(result.zone_of)
 
-  var places =
+  var units =
     stops.between_sets(blocks.of_stop.map(block => some(block)), blocks.count, blocks.pinned)
 
   // The searches can then stop as soon as they lose no more than the blocks themselves do.
-  places.write_off_loss()
-  matching = merging.matching_groups(places)
+  units.write_off_loss()
+  matching = merging.matching_groups(units)
   count = min(limit, count_zones(matching))
-  var outcome = choose_zones(places, matching, count, max_work)
+  var outcome = choose_zones(units, matching, count, max_work)
 
   // If each block is one stop and none is pinned, that was the very search that's made with no
   // placed stops. It parts matching stops only for a gain, and rejoining could change its plan,
@@ -93,7 +93,7 @@ fn choose_for_blocks(
   rules_out_nothing = blocks.count == stops.size and blocks.pinned == 0
   if not rules_out_nothing {
     outcome =
-      rejoining.rejoin(places, outcome, count, matching_pairs(group_of, blocks), max_work / 2)
+      rejoining.rejoin(units, outcome, count, matching_pairs(group_of, blocks), max_work / 2)
   }
 
   // One zone leaves no choice, though in a large village the work runs out before that's shown.
@@ -116,27 +116,27 @@ fn matching_pairs(group_of: [Zone], blocks: Blocks) -> List<rejoining.Pair> {
   pairs
 }
 
-// Zones the groups first, and then the stops. Neither stage takes a layout that isn't better than
-// the one it was given, so matching stops are only parted for a gain.
-fn choose_zones(stops: Grid, group_of: [Zone], count: ZoneLimit, max_work: Int) -> Outcome {
-  proved require stops.size > 0, is_zoning(group_of, stops.size, stops.size)
-  proved require stops.pinned <= count, keeps_pins(group_of, stops.pinned)
-  claim result.is_for(stops, count)
+// Zones the groups first, and then the units, which are stops or blocks. Neither stage takes zones
+// that aren't better than those it was given, so matching units are only parted for a gain.
+fn choose_zones(units: Grid, group_of: [Zone], count: ZoneLimit, max_work: Int) -> Outcome {
+  proved require units.size > 0, is_zoning(group_of, units.size, units.size)
+  proved require units.pinned <= count, keeps_pins(group_of, units.pinned)
+  claim result.is_for(units, count)
 
   groups =
-    stops.between_sets(group_of.map(group => some(group)), count_zones(group_of), stops.pinned)
+    units.between_sets(group_of.map(group => some(group)), count_zones(group_of), units.pinned)
   unparted = refine(groups, merging.merge_groups(groups, count), count, max_work)
-  if groups.size == stops.size { return unparted }
-  refine(stops, unparted.for_members(group_of).zone_of, count, max_work)
+  if groups.size == units.size { return unparted }
+  refine(units, unparted.for_members(group_of).zone_of, count, max_work)
 }
 
-// Looks for better zones than `zone_of`, for places that are either stops or groups of them.
-fn refine(places: Grid, zone_of: [Zone], count: ZoneLimit, max_work: Int) -> Outcome {
-  proved require places.size > 0,
-    is_zoning(zone_of, places.size, count),
-    keeps_pins(zone_of, places.pinned)
-  claim result.is_for(places, count)
+// Looks for better zones than `zone_of`.
+fn refine(units: Grid, zone_of: [Zone], count: ZoneLimit, max_work: Int) -> Outcome {
+  proved require units.size > 0,
+    is_zoning(zone_of, units.size, count),
+    keeps_pins(zone_of, units.pinned)
+  claim result.is_for(units, count)
 
-  start = Layout.new(places, zone_of.map(zone => some(zone)), count)
-  exhausting.search(places, improving.improve(places, start, max_work), max_work / 2)
+  start = Layout.new(units, zone_of.map(zone => some(zone)), count)
+  exhausting.search(units, improving.improve(units, start, max_work), max_work / 2)
 }

@@ -1,4 +1,5 @@
-// A zoning is a list with the zone of each stop. This has what applies to any, whatever the fares.
+// A zoning is a list with the zone of each unit, which is a stop or a set of stops. This module has
+// what applies to any zoning, whatever the fares.
 
 // Zones count from 0 here, and from 1 in what people read.
 pub type Zone = Size
@@ -11,17 +12,17 @@ pub fn count_zones(zone_of: [Zone]) -> Size {
   if zone_of.max() is some(highest) { highest + 1 } else { 0 }
 }
 
-// Whether each of the stops has one zone, out of at most `limit`.
-pub spec fn is_zoning(zone_of: [Zone], stop_count: Int, limit: Int) -> Bool {
-  zone_of.size == stop_count and every zone in zone_of { zone < limit }
+// Whether there are `size` units, and each has one zone out of at most `limit`.
+pub spec fn is_zoning(zone_of: [Zone], size: Int, limit: Int) -> Bool {
+  zone_of.size == size and every zone in zone_of { zone < limit }
 }
 
-// Whether each of the first `pinned` places is in the zone with its own number.
+// Whether each of the first `pinned` units is in the zone with its own number.
 pub spec fn keeps_pins(zone_of: [Zone], pinned: Int) -> Bool {
-  pinned <= zone_of.size and every place in 0..pinned { zone_of[place] == place }
+  pinned <= zone_of.size and every unit in 0..pinned { zone_of[unit] == unit }
 }
 
-// Renumbers the zones in the order of their first stops, leaving no gaps.
+// Renumbers the zones in the order of their first units, leaving no gaps.
 pub fn numbered_in_order(zone_of: [Zone]) -> List<Zone> {
   // It needs no more numbers than there were, whether those were below a limit or in a list.
   claim result.size == zone_of.size
@@ -33,7 +34,7 @@ pub fn numbered_in_order(zone_of: [Zone]) -> List<Zone> {
     if every zone in zone_of { used.has(zone) } { is_zoning(result, zone_of.size, used.size) }
   }
 
-  // The same stops share a zone as before, and the pinned ones keep their numbers.
+  // The same units share a zone as before, and the pinned ones keep their numbers.
   claim every a in 0..zone_of.size {
     every b in 0..zone_of.size { (result[a] == result[b]) == (zone_of[a] == zone_of[b]) }
   }
