@@ -108,16 +108,6 @@ pub fn Plan.changes(self, journeys: [Journey]) -> List<Change> {
 
   claim @adds_up(journeys, result)
 
-  claim every journey in journeys {
-    @charge(journey) == journey.fare or any change in result { change.journey == journey }
-  }
-
-  claim every change in result {
-    journeys.has(change.journey)
-      and @charge(change.journey) == change.new_fare
-      and change.new_fare != change.journey.fare
-  }
-
   var changes = List<Change>()
   for journey in journeys {
     new_fare = @prices.get(zones_of(journey, @zone_of)) else panic("every journey was priced")

@@ -65,7 +65,8 @@ spec fn fits_with_each_stop_alone(village: Village) -> Bool {
   }
 }
 
-// All that a refusal says, apart from whether every other choice of zones was ruled out.
+// All that a refusal says, apart from whether every other choice of zones was ruled out. Whatever
+// the obstacle, it names a journey, and each that it names is protected and would be cut.
 pub spec fn Refusal.is_true_of(self, village: Village, limit: ZoneLimit) -> Bool {
   @changes.size > 0 and match @obstacle {
     :cheaper_way_back => blames_ways_back(@changes, village)

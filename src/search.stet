@@ -31,15 +31,6 @@ pub fn find_plan(village: Village, limit: ZoneLimit, max_work: Int = usual_work)
     result.uneven_count == village.journeys.count(journey => village.is_uneven(journey))
   }
 
-  // A refusal names a journey, and each that it names is protected and would be cut.
-  claim if fails refusal {
-    refusal.changes.size > 0 and every change in refusal.changes {
-      village.journeys.has(change.journey)
-        and change.journey.is_protected
-        and change.new_fare < change.journey.fare
-    }
-  }
-
   claim if fails refusal { refusal.is_true_of(village, limit) }
 
   // A refusal blames the first of these that fails, then the placed stops, and only then the zones.
