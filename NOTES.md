@@ -29,58 +29,58 @@ None.
     three files.
 
 ## Other rules that a user would notice
-- The app has one price for both ways. Where the old table differs by direction, the dearer way is cut
-  to the cheaper one or below.
-- Stops with matching fares are parted only if that beats the best plan found with every group whole: it
-  keeps a protected fare, loses less income, or loses the same and cuts fewer yen from fares.
+### Choosing the zones
+- One plan is better than another if it keeps a protected fare, loses less income, or loses the same and
+  cuts fewer yen from all fares. So a journey with no riders isn't made cheaper for nothing.
+- Stops with matching fares are parted only if that beats the best plan found with every group whole.
   Where the placed stops rule out some plans, matching stops are parted only if the file needs it, or if
   no plan as good was found that joins them and parts no others.
-- Between plans that lose the same income, the one that cuts the fewest yen from all fares wins, so a
-  journey with no riders isn't made cheaper for nothing.
-- The yearly cost assumes that a lower fare brings no extra riders.
-- Protecting a journey also keeps the way back's fare, if the two were equal. A protected journey that
-  costs more than the way back can never fit.
 - If the groups of matching stops already fit in the app, the spare zones aren't used. That goes for
-  hamlets and named zones too, which match if sharing a zone would cut no further fare.
-- A named zone is called by its name, as first spelled in `--placed`. The others are numbered from 1, in
-  the order of their first stops in the fare table, skipping any number that matches a name, as １ does.
+  hamlets and named zones too, which match if sharing a zone would cut no further fare, once rounded.
+- Protecting a journey also keeps the way back's fare, if the two were equal.
+- With `--placed`, a plan is certain if the file and `--zones` leave only one choice, however large the
+  village is. Without it, a very large village may be told that another choice might lose less, even with
+  `--zones 1`.
+
+### What's written
+- The yearly cost assumes that a lower fare brings no extra riders.
+- The summary counts groups by fares alone, and as placed only the stops whose own row has a zone or a
+  hamlet. It shows `--step 1`, though that changes no price.
 - A refusal blames a cheaper way back first, then the price step, then the placed stops, and only then
   the number of zones. The first goes by the fares as typed, and shows the way back's own fare. The others
   show the rounded prices.
-- With `--step`, stops, hamlets and named zones match by their rounded fares.
-- A step that's too large is reported after any mistake in the files, and before any refusal. Every
-  journey counts, even one with no riders or a free way back, and the message names the first of the
-  cheapest, in the order of the stops along the top. If every ride is free, any step will do.
-- The step is typed in plain digits, as `--zones` is. `--step 1` changes no price, but is still shown in
-  the summary.
-- With `--placed`, a plan is certain if the file and `--zones` leave only one choice, however large the
-  village is.
-- The summary counts groups by fares alone, and as placed only the stops whose own row has a zone or a
-  hamlet.
-- In `--placed`, a row with no stop is refused if it has a zone or a hamlet, and is otherwise ignored.
+- A named zone is called by its name, as first spelled in `--placed`. The others are numbered from 1, in
+  the order of their first stops in the fare table, skipping any number that matches a name, as １ does.
+- `--out` is refused if it's `.` or a link, or if the folder above it doesn't exist. An empty folder is
+  replaced by a new one of the same name.
+
+### Names
+- Names match whatever their case, the spaces around them or the width of their characters. They're
+  written as the top of the fare table spells them, with a ' to guard one that a spreadsheet would run
+  as a formula.
+- Only `--placed` takes that guard off again, so there `'=A` and `=A` are one zone, hamlet or stop. If a
+  village has both as stops, the one called `'=A` has to be written `''=A`, as zones.csv has it. A zone
+  that's typed as `'01`, in the way of spreadsheets, is called `01`. One that would then begin with a comma
+  keeps a `'`, as `',1` does, or zones.csv would be refused for a lone quote.
 - Spaces, control characters and whatever Unicode calls default-ignorable are invisible in a zone or
   hamlet. A dash with only those around it is still blank, and so is a `'` by itself. A ditto
   mark is still one with those around it, or after a leading `'`.
-- A fare above 0 from a stop to itself is a journey like any other.
-- If several zeros are refused, the message is about the first in the file.
+- In `--placed`, a row with no stop is refused if it has a zone or a hamlet, and is otherwise ignored.
+
+### Numbers
 - `free` may be in capitals or in full-width letters, but takes no ¥ or 円.
-- A mistake in a row, such as an unknown stop or a fare that can't be read, is reported before a
-  missing corner or a refused 0.
 - A number with a footnote's mark, such as 300① or 300², is refused.
-- A row may be shorter than the first, so that half a table is easy to type.
-- A comma in a number needs quotes, as a spreadsheet gives it. A row with more cells than the first is
-  refused, even if the extra ones are blank. So is a fare of ¥1 to ¥9 that could be the start of the
-  next cell's, as in 1,200, unless it's written as 1円.
-- In the rule about quotes, a tab or a full-width space is a space, and the end of the file ends a line.
-  A file is read up to the row with such a quote, so a mistake in an earlier row is reported first.
-- Names match whatever their case, the spaces around them or the width of their characters. They're
-  written as the top of the fare table spells them, with a ' before one that a spreadsheet would run
-  as a formula.
-- `--placed` takes that ' off again, so `'=A` and `=A` are one zone, hamlet or stop. If a village has
-  both as stops, the one called `'=A` has to be written `''=A`, as zones.csv has it. A zone that's
-  typed as `'01`, in the way of spreadsheets, is called `01`. One that would then begin with a comma
-  keeps a `'`, as `',1` does, or zones.csv would be refused for a ditto mark.
-- `--out` is refused if it's `.` or a link, or if the folder above it doesn't exist. An empty folder is
-  replaced by a new one of the same name.
+- A row with more cells than the first is refused, even if the extra ones are blank. So is a fare of ¥1 to
+  ¥9 that could be the start of the next cell's, as in 1,200, unless it's written as 1円.
 - A fare may be at most ¥1,000,000,000, and a year's trips may add up to at most 1,000,000,000, so that
   every total is exact.
+- The step is typed in plain digits, as `--zones` is.
+
+### Which mistake is reported
+- A mistake in a row, such as an unknown stop or a fare that can't be read, is reported before a lone quote
+  in a later row. Both come before a missing corner or a refused 0. Of several such zeros, the first in the
+  file is reported.
+- For a lone quote, a tab or a full-width space is a space, and the end of the file ends a line.
+- A step that's too large is reported after any mistake in the files, and before any refusal. Every
+  journey counts, even one with no riders or a free way back, and the message names the first of the
+  cheapest, in the order of the stops along the top. If every ride is free, any step will do.
