@@ -1,6 +1,6 @@
 // Turns a choice of zones into prices. The promises to passengers are proved here for any choice,
 // so the search that makes the choice can't break them.
-import ./village { Journey, PriceStep, Stop, Village, Yen }
+import ./village { Journey, PriceStep, Village, Yen }
 import ./zoning { Zone, ZoneLimit, count_zones, is_zoning }
 
 // A price is the same both ways, so it's kept under the lower zone and then the higher.
